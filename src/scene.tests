@@ -1,0 +1,21 @@
+// The people and the steps that the tests of the whole server share.
+import json
+import server/scenarios { TestClient, anonymous, as_user }
+
+pub const server_settings: List<Str> = ["INSTRUCTOR_NAME=ida", "INSTRUCTOR_PASSWORD=ida password"]
+
+pub fn sign_up(name: Str) -> TestClient {
+  as_user(name).with_login(anonymous().post("/join", "name={name}&password={name}+password", :form))
+}
+
+pub fn log_in(name: Str) -> TestClient {
+  as_user(name)
+    .with_login(anonymous().post("/login", "name={name}&password={name}+password", :form))
+}
+
+pub fn instructor() -> TestClient { log_in("ida") }
+
+// Returns the new lab's id.
+pub fn open_lab(ida: TestClient, title: Str = "Week 1") -> Text {
+  ida.post("/labs", json.object().put("title", title).finish()).text_at("id")
+}
