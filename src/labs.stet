@@ -6,13 +6,32 @@ import server/verbs { Verbs }
 import ./access { Instructor }
 import ./state { database, Lab, Title }
 
-pub fn add_routes(edit router: http.Router<Text>) { router.write("POST /labs", open) }
+pub fn add_routes(edit router: http.Router<Text>) {
+  router.read("GET /labs", list)
+  router.write("POST /labs", open)
+  router.write("POST /labs/:id/close", close)
+}
 
 data LabView { id: Text, title: Text, opened_at: Moment, closed_at: Moment? }
 LabView is Json { writes_null = true }
 
 fn view(id: Str, lab: Lab) -> LabView {
   LabView { id, title: lab.title, opened_at: lab.opened_at, closed_at: lab.closed_at }
+}
+
+data Cursor is http.Query { from: Text = "" }
+
+data LabPage { labs: List<LabView>, next: Text? }
+LabPage is Json { writes_null = true }
+
+const page_size = 100
+
+// Lists the newest first.
+fn list(_: Instructor, request: Request, cursor: Cursor) -> LabPage {
+  database.read(request, state => {
+    page = state.labs.all().reversed().page(cursor.from, page_size, (id, lab) => view(id, lab))
+    LabPage { labs: page.items, next: page.next }
+  })
 }
 
 data NewLab is Json { title: Title }
@@ -28,5 +47,19 @@ fn open(caller: Instructor, request: Request, new: NewLab) -> Response {
     state.labs.insert(id, lab)
     state.open_lab = id
     Created(view(id, lab)).respond()
+  })
+}
+
+fn close(caller: Instructor, request: Request, id: Str) -> Response {
+  database.write(request, caller, (state, tx) => {
+    var lab = error.found(state.labs.get(id))
+    if lab.closed_at is not none {
+      fail error.conflict("That lab is closed.", code: "lab_closed")
+    }
+
+    lab.closed_at = tx.now
+    state.labs.put(id, lab)
+    state.open_lab = none
+    http.json_of(200, view(id, lab))
   })
 }
