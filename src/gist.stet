@@ -1,14 +1,24 @@
 // Reduces an error text to its gist: the message, without the names and line numbers that differ
 // between students who made the same mistake.
+import unicode
 import ./tokens { Token }
 
 // A message is much shorter than this. It bounds the work of comparing two pasted pages.
 const most_tokens = 100
 
-// Returns the gist, with `_` where a name or a number was.
-pub fn of(error_text: Str) -> Text {
+// `text` is for people, and has `_` where a name or a number was. `words` is for comparing, and is
+// in lower case.
+pub data Gist { text: Text, words: Set<Text> }
+
+pub fn of(error_text: Str) -> Gist {
   message = without_suggestion(find_message(error_text))
-  write(without_bare_names(message.first_items(most_tokens)))
+  stripped = without_bare_names(message.first_items(most_tokens))
+  var words = Set<Text>()
+  for token in stripped {
+    if token is :word(word) { words.add(unicode.lower(word)) }
+  }
+
+  Gist { text: write(stripped), words }
 }
 
 // The part of a line from its label on, as in "error: …" or "TypeError: …".

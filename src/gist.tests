@@ -1,3 +1,5 @@
+fn stripped(error_text: Str) -> Text { of(error_text).text }
+
 test "a Python traceback is reduced to its last line" {
   traceback = """
     Traceback (most recent call last):
@@ -6,7 +8,7 @@ test "a Python traceback is reduced to its last line" {
                           ^^^^
     NameError: name 'totl' is not defined. Did you mean: 'total'?
     """
-  expect of(traceback) == "NameError: name _ is not defined"
+  expect stripped(traceback) == "NameError: name _ is not defined"
 }
 
 test "source code that names an error isn't taken for the message" {
@@ -16,7 +18,7 @@ test "source code that names an error isn't taken for the message" {
         ^^^^^^
     SyntaxError: invalid syntax
     """
-  expect of(traceback) == "SyntaxError: invalid syntax"
+  expect stripped(traceback) == "SyntaxError: invalid syntax"
 }
 
 test "a Java stack trace loses its package and its frames" {
@@ -25,7 +27,7 @@ test "a Java stack trace loses its package and its frames" {
     \tat Grades.average(Grades.java:14)
     \tat Grades.main(Grades.java:6)
     """
-  expect of(stack) == "ArrayIndexOutOfBoundsException: Index _ out of bounds for length _"
+  expect stripped(stack) == "ArrayIndexOutOfBoundsException: Index _ out of bounds for length _"
 }
 
 test "the first error counts, and not a warning or a later error" {
@@ -37,36 +39,44 @@ test "the first error counts, and not a warning or a later error" {
           |   ^~~~~~
     sum.c:9:1: error: expected declaration or statement at end of input
     """
-  expect of(output) == "error: expected ';' before _"
+  expect stripped(output) == "error: expected ';' before _"
 }
 
-expect of("Main.java:8: error: variable total might not have been initialized\r\n1 error")
+expect stripped("Main.java:8: error: variable total might not have been initialized\r\n1 error")
   == "error: variable _ might not have been initialized"
 
-expect of("Uncaught ReferenceError: total is not defined") == "ReferenceError: _ is not defined"
-expect of("TypeError: draw is not a function") == "TypeError: _ is not a function"
-expect of("error[E0425]: cannot find value `x`") == "error [_]: cannot find value _"
-expect of("Ex.cs(4,9): error CS1002: ; expected") == "error _:; expected"
-expect of("  File \"a.py\", line 2\n    while busy:\nKeyboardInterrupt") == "KeyboardInterrupt"
+expect stripped("Uncaught ReferenceError: total is not defined")
+  == "ReferenceError: _ is not defined"
+
+expect stripped("TypeError: draw is not a function") == "TypeError: _ is not a function"
+expect stripped("error[E0425]: cannot find value `x`") == "error [_]: cannot find value _"
+expect stripped("Ex.cs(4,9): error CS1002: ; expected") == "error _:; expected"
+
+expect stripped("  File \"a.py\", line 2\n    while busy:\nKeyboardInterrupt")
+  == "KeyboardInterrupt"
 
 // These have no label.
-expect of("./main.go:5:2: missing return") == "missing return"
-expect of("Segmentation fault (core dumped)") == "Segmentation fault (core dumped)"
-expect of("my loop prints 11\nand not 10") == "my loop prints _ and not _"
-expect of("8Interrupt") == ""
-expect of("") == "" and of("42 ?") == ""
-expect of("word ".repeat(500)).words().count() == most_tokens
+expect stripped("./main.go:5:2: missing return") == "missing return"
+expect stripped("Segmentation fault (core dumped)") == "Segmentation fault (core dumped)"
+expect stripped("my loop prints 11\nand not 10") == "my loop prints _ and not _"
+expect stripped("8Interrupt") == ""
+expect stripped("") == "" and stripped("42 ?") == ""
+expect stripped("word ".repeat(500)).words().count() == most_tokens
 
 test "names and line numbers make no difference" (number: u32, letters: List<u8>) {
   var name = "v"
   for letter in letters { name.push('a' + letter % 26) }
 
-  expect of("File \"{name}.py\", line {number}\nNameError: name '{name}' is not defined")
+  expect stripped("File \"{name}.py\", line {number}\nNameError: name '{name}' is not defined")
     == "NameError: name _ is not defined"
-  expect of("{name}.java:{number}: error: variable {name} is already defined in method {name}(int)")
-    == "error: variable _ is already defined in method _ (int)"
+  expect stripped(
+    "{name}.java:{number}: error: variable {name} is already defined in method {name}(int)"
+  ) == "error: variable _ is already defined in method _ (int)"
 }
 
 test "any text has a gist with no digit in it" (text: Text) {
-  expect not of(text).bytes.any(byte => byte.is_digit())
+  expect not stripped(text).bytes.any(byte => byte.is_digit())
 }
+
+expect of("Error: 'x' is not x1, or is it ';'?").words
+  == Set.of(["error", "is", "not", "or", "it", "';'"])
