@@ -13,10 +13,12 @@ import ./access { instructor_role }
 import ./accounts
 import ./labs
 import ./state { database }
+import ./tickets
 
 fn add_routes(edit router: http.Router<Text>) {
   accounts.add_routes(edit router)
   labs.add_routes(edit router)
+  tickets.add_routes(edit router)
   router.health("/healthz", () => true)
 }
 

@@ -1,12 +1,21 @@
 // These tests run the real server on a simulated network, disk and clock.
+import tasks
 import server/access_test { Customer }
 import server/request_search
 import server/scenarios { anonymous, kill, start }
-import ./scene { instructor, log_in, open_lab, server_settings, sign_up }
+import server/two_worlds
+import ./scene { ask, instructor, log_in, open_lab, server_settings, sign_up }
 
 with scenarios
 
 fn with_server(scene: fn()) { scenarios.run(main, settings: server_settings, scene) }
+
+fn with_lab(scene: fn()) {
+  with_server(() => {
+    _ = open_lab(instructor())
+    scene()
+  })
+}
 
 // ## Labs
 
@@ -60,22 +69,81 @@ fn role_of(name: Str) -> Int {
   anonymous().post("/login", "name={name}&password={name}+password", :form).int_at("role")
 }
 
-// ## Every route
+// ## Tickets
 
-// The students share one lab, so it's opened before they're set up.
-fn with_lab(scene: fn()) {
-  with_server(() => {
-    _ = open_lab(instructor())
-    scene()
+test "a ticket shows its stripped error, and survives a crash" {
+  with_lab(() => {
+    ann = sign_up("ann")
+    asked = ask(ann, "A1", "File \"sum.py\", line 9\nNameError: name 'n' is not defined")
+    expect asked.status() == 201 and asked.text_at("status") == "waiting"
+    expect asked.text_at("problem") == "NameError: name _ is not defined"
+
+    kill()
+    start([])
+    expect ann.get("/tickets").json_at("tickets") == "[{asked.body}]"
   })
 }
 
+test "a ticket needs an open lab, and ends with it" {
+  with_server(() => {
+    (ida, ann) = (instructor(), sign_up("ann"))
+    expect ask(ann, "A1").text_at("error") == "no_open_lab"
+    lab = open_lab(ida)
+    expect ask(ann, "A1").status() == 201
+    expect ida.post("/labs/{lab}/close", "").status() == 200
+    expect ann.get("/tickets").int_at("tickets.size") == 0
+
+    _ = open_lab(ida)
+    expect ann.get("/tickets").int_at("tickets.size") == 0
+    expect ask(ann, "A1").status() == 201
+  })
+}
+
+test "a blank, oversized or misspelled field is refused" {
+  with_lab(() => {
+    ann = sign_up("ann")
+    expect ask(ann, " ").text_at("field") == "seat"
+    expect ask(ann, "A1", "").text_at("field") == "error"
+    expect ask(ann, "A1", "e".repeat(10_001)).text_at("field") == "error"
+
+    // Ignoring this would put a student who wanted private help in a group.
+    misspelled = `{"seat":"A1","exercise":"3","error":"KeyError","privat":true}`
+    expect ann.post("/tickets", misspelled).status() == 400
+  })
+}
+
+test "a student who asks twice at once gets one ticket" {
+  with_lab(() => {
+    ann = sign_up("ann")
+    statuses = simulate(only: [], () => tasks.map_index(2, _ => ask(ann, "A1").status()))
+    expect statuses.sorted() == [201, 409]
+  })
+}
+
+test "only its student withdraws a ticket, and may then ask again" {
+  with_lab(() => {
+    (ann, bo) = (sign_up("ann"), sign_up("bo"))
+    withdraw = "/tickets/{ask(ann, "A1").text_at("id")}/withdraw"
+    expect ask(ann, "A1").text_at("error") == "ticket_open"
+    expect bo.post(withdraw, "").status() == 404
+    expect ann.post(withdraw, "").text_at("status") == "withdrawn"
+    expect ann.post(withdraw, "").status() == 409
+    expect ask(ann, "A1").status() == 201
+  })
+}
+
+// ## Every route
+
 // A customer is one student. The tests below find each route by themselves.
 fn set_up_student(name: Str) -> Customer {
+  (student, spare) = (sign_up(name), log_in(name))
+  _ = student.post("/tickets/{ask(student, name).text_at("id")}/withdraw", "")
+  _ = ask(student, name, "{name} is stuck")
   Customer {
-    people: [sign_up(name), log_in(name)],
+    people: [student],
     staff: [instructor()],
     staff_only: ["/labs/*", "/assistants/*"],
+    leavers: [(spare, spare.new_request("POST", "/logout", ""))],
   }
 }
 
@@ -86,4 +154,15 @@ test "each route keeps students apart" {
 
 test "no sequence of requests breaks a rule" (seed: request_search.Seed) {
   request_search.run(with_lab, seed, set_up_student)
+}
+
+test "no other student can tell that Ann has asked for help" {
+  two_worlds.run(with_lab, worlds => {
+    (ann, bo) = (sign_up("ann"), sign_up("bo"))
+    _ = worlds.secretly(
+      owner: ann,
+      outsiders: [bo, anonymous()],
+      () => ask(ann, "A1", private: true),
+    )
+  })
 }

@@ -1,6 +1,6 @@
 // The people and the steps that the tests of the whole server share.
 import json
-import server/scenarios { TestClient, anonymous, as_user }
+import server/scenarios { Reply, TestClient, anonymous, as_user }
 
 pub const server_settings: List<Str> = ["INSTRUCTOR_NAME=ida", "INSTRUCTOR_PASSWORD=ida password"]
 
@@ -18,4 +18,16 @@ pub fn instructor() -> TestClient { log_in("ida") }
 // Returns the new lab's id.
 pub fn open_lab(ida: TestClient, title: Str = "Week 1") -> Text {
   ida.post("/labs", json.object().put("title", title).finish()).text_at("id")
+}
+
+pub const name_error = "NameError: name 'total' is not defined"
+
+pub fn ask(
+  student: TestClient,
+  seat: Str,
+  error_text: Str = name_error,
+  private: Bool = false,
+) -> Reply {
+  body = json.object().put("seat", seat).put("exercise", "3").put("error", error_text)
+  student.post("/tickets", body.put("private", private).finish())
 }

@@ -1,7 +1,9 @@
 // The stored data, and the rules that every change to it has to follow.
+import error
 import server/saved_state { Tx }
 import server/store
 import ./access { instructor_role }
+import ./ticket { Ticket, TicketKey }
 
 pub type Title = Text
   where not it.is_blank() and it.char_count() <= 100, "must have 1 to 100 characters"
@@ -9,21 +11,39 @@ pub type Title = Text
 // One session of the lab.
 pub data Lab { title: Title, opened_at: Moment, closed_at: Moment? = none }
 
+pub data TicketIndexes { open: store.Index<(Text, Text)> }  // by lab and student
+
+pub TicketIndexes is store.Indexes<TicketKey, Ticket> {
+  fn add_keys(edit self, key: TicketKey, ticket: Ticket) {
+    // This is unique, so nobody has two places in the queue.
+    if ticket.status.is_open { @open.add_unique((key.0, key.1)) }
+  }
+}
+
 pub type State {
   pub labs: store.Table<Text, Lab> = store.Table(),
   pub open_lab: Text? = none,  // the id of the lab that's running
+  pub tickets: store.Table<TicketKey, Ticket, store.InMemory, TicketIndexes> = store.Table(),
 }
 
 pub State is store.Tables
 
 pub const database = saved_state.Database<State>.new()
 
+// Returns the id of the lab that's running.
+pub fn State.require_open_lab(self) -> Text {
+  @open_lab else fail error.conflict("No lab is open.", code: "no_open_lab")
+}
+
+const most_tickets_per_student = 100
+const most_tickets_per_lab = 5_000
+
 pub State is saved_state.Stored {
   keeps_members = true
 
   fn rules(before: State, after: State, edit tx: Tx) {
     // A new table won't compile until it's listed here.
-    State { labs, open_lab } = after
+    State { labs, open_lab, tickets } = after
 
     labs_are_unchanged =
       open_lab == before.open_lab and labs.all_changes(before.labs, (_, _, _) => false)
@@ -31,5 +51,41 @@ pub State is saved_state.Stored {
       "only an instructor opens or closes a lab",
       labs_are_unchanged or tx.role >= instructor_role,
     )
+
+    in_open_lab = tickets.all_changes(before.tickets, ((lab, _, _), _, _) => before.open_lab == lab)
+    kept_in_open_lab = tx.keeps_rule("a closed lab's tickets don't change", in_open_lab)
+    proved require kept_in_open_lab
+
+    as_asked = tickets.all_changes(before.tickets, (_, was, now) => stays_as_asked(was, now))
+    kept_as_asked = tx.keeps_rule("a ticket keeps its waiting time and its privacy", as_asked)
+    proved require kept_as_asked
+
+    by_its_student =
+      tickets.all_changes(before.tickets, ((_, student, _), _, _) => student == tx.user_id)
+    kept_by_its_student = tx.keeps_rule("only its student speaks for a ticket", by_its_student)
+    proved require kept_by_its_student
+
+    guard_quotas(after, edit tx)
   }
+}
+
+fn stays_as_asked(old_ticket: Ticket?, new_ticket: Ticket?) -> Bool {
+  was = old_ticket else return true
+  new_ticket is some(now) and now.asked_at == was.asked_at and now.is_private == was.is_private
+}
+
+// An honest request can break these, so they have a message for the caller.
+fn guard_quotas(after: State, edit tx: Tx) {
+  lab = after.open_lab else return
+  tx.guard_rule(
+    "a student has at most 100 tickets in a lab",
+    after.tickets.count_under((lab, tx.user_id)) <= most_tickets_per_student,
+    message: "You have too many tickets in this lab.",
+  )
+
+  tx.guard_rule(
+    "a lab has at most 5,000 tickets",
+    after.tickets.count_under(lab) <= most_tickets_per_lab,
+    message: "This lab has too many tickets.",
+  )
 }

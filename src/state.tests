@@ -1,7 +1,9 @@
 // These tests break each rule in `State.rules` on purpose. The routes never do, so nothing else
 // would notice if a rule were weakened or removed.
 
-// Returns the name of the rule that an edit breaks, or none if it's allowed.
+import ./problem { Problem }
+
+// Returns the name or the message of the rule that an edit breaks, or none if it's allowed.
 fn broken_by(before: State, user_id: Str, role: Int, make_edit: fn(edit State)) -> Text? {
   var after = copy before, tx = saved_state.fake_tx(user_id, Moment.epoch(), role: role)
   make_edit(edit after)
@@ -17,4 +19,87 @@ fn open_monday(edit state: State) {
 test "only an instructor opens or closes a lab" {
   expect broken_by(State {}, "ida", instructor_role, open_monday) is none
   expect broken_by(State {}, "ann", 0, open_monday) == "only an instructor opens or closes a lab"
+}
+
+fn key_of(student: Str) -> TicketKey { ("monday", student, "1") }
+
+fn new_ticket(is_private: Bool = false) -> Ticket {
+  Ticket {
+    seat: "A1",
+    exercise: "3",
+    error_text: "KeyError",
+    problem: Problem("3", "KeyError"),
+    is_private,
+    asked_at: Moment.epoch(),
+  }
+}
+
+// Ann, Bo and Pia are waiting, and Pia has asked for private help.
+fn monday() -> State {
+  var state = State {}
+  open_monday(edit state)
+  for student in ["ann", "bo", "pia"] {
+    state.tickets.put(key_of(student), new_ticket(is_private: student == "pia"))
+  }
+
+  state
+}
+
+fn edit_ticket(edit state: State, student: Str, change: fn(edit Ticket)) {
+  expect state.tickets.update(key_of(student), change)
+}
+
+fn withdraw_ann(edit state: State) {
+  edit_ticket(edit state, "ann", ticket => ticket.status = :withdrawn)
+}
+
+test "a closed lab's tickets don't change" {
+  closed = State { ..monday(), open_lab: none }
+  expect broken_by(closed, "ann", 0, withdraw_ann) == "a closed lab's tickets don't change"
+}
+
+test "a ticket keeps its waiting time and its privacy" {
+  broken = broken_by(monday(), "pia", 0, state => match each(0..3) {
+    0 => edit_ticket(edit state, "pia", ticket => ticket.asked_at += 1s)
+    1 => edit_ticket(edit state, "pia", ticket => ticket.is_private = false)
+    else => state.tickets.remove(key_of("pia"))
+  })
+
+  expect broken == "a ticket keeps its waiting time and its privacy"
+}
+
+test "only its student speaks for a ticket" {
+  rule = "only its student speaks for a ticket"
+  expect broken_by(monday(), "ann", 0, withdraw_ann) is none
+  expect broken_by(monday(), "bo", 0, withdraw_ann) == rule
+  expect broken_by(monday(), "ida", instructor_role, withdraw_ann) == rule
+  expect broken_by(monday(), "bo", 0, state => state.tickets.put(key_of("cy"), new_ticket()))
+    == rule
+}
+
+fn add_old_tickets(edit state: State, student: Str, count: Int) {
+  ticket = Ticket { ..new_ticket(), status: :withdrawn }
+  for number in 0..count {
+    state.tickets.put(("monday", student, "old {number}"), ticket)
+  }
+}
+
+test "a student has at most 100 tickets in a lab" {
+  var before = monday()
+  add_old_tickets(edit before, "cy", 99)
+  ask = new_ticket()
+  expect broken_by(before, "cy", 0, state => state.tickets.put(key_of("cy"), ask)) is none
+  add_old_tickets(edit before, "cy", 100)
+  expect broken_by(before, "cy", 0, state => state.tickets.put(key_of("cy"), ask))
+    == "You have too many tickets in this lab."
+}
+
+test "a lab has at most 5,000 tickets" {
+  var before = monday()
+  add_old_tickets(edit before, "dee", 4_996)
+  ask = new_ticket()
+  expect broken_by(before, "cy", 0, state => state.tickets.put(key_of("cy"), ask)) is none
+  add_old_tickets(edit before, "dee", 4_997)
+  expect broken_by(before, "cy", 0, state => state.tickets.put(key_of("cy"), ask))
+    == "This lab has too many tickets."
 }

@@ -79,7 +79,8 @@ fn unquoted_token(chars: [Char], is_called: Bool) -> Token {
   if is_called or not is_prose(chars) { :name } else { :word(text_of(chars).replace("’", "'")) }
 }
 
-// Whether a word is the class of an error, such as TypeError. One like Lab3Error is a student's own.
+// Whether a word is the class of an error, such as TypeError. One like Lab3Error is a student's
+// own.
 pub fn is_error_class(word: Str) -> Bool {
   ["Error", "Exception", "Interrupt"].any(ending => word.ends_with(ending))
     and word.bytes.all(byte => byte.is_letter())

@@ -1,0 +1,90 @@
+// A student's routes. A ticket's key has its student's id in it, and these take that from the
+// caller, so they can't reach anyone else's.
+import error
+import json { Json }
+import server/http { Created, Reply, Request, Response }
+import server/verbs { Verbs }
+import ./access { Student }
+import ./problem { Problem }
+import ./state { database }
+import ./ticket { ErrorText, Label, Status, Ticket }
+
+pub fn add_routes(edit router: http.Router<Text>) {
+  router.read("GET /tickets", list)
+  router.write("POST /tickets", ask)
+  router.write("POST /tickets/:id/withdraw", withdraw)
+}
+
+pub data TicketView is Json {
+  id: Text,
+  seat: Text,
+  exercise: Text,
+  error: Text,
+  problem: Text,
+  private: Bool,
+  waiting_since: Moment,
+  status: Status,
+}
+
+pub fn view(id: Str, ticket: Ticket) -> TicketView {
+  TicketView {
+    id,
+    seat: ticket.seat,
+    exercise: ticket.exercise,
+    error: ticket.error_text,
+    problem: ticket.problem.gist.text,
+    private: ticket.is_private,
+    waiting_since: ticket.asked_at,
+    status: ticket.status,
+  }
+}
+
+data TicketList is Json { tickets: List<TicketView> }
+
+// Lists the caller's tickets in the open lab, newest first.
+fn list(caller: Student, request: Request) -> TicketList {
+  database.read(request, state => {
+    lab = state.open_lab else return TicketList { tickets: [] }
+    rows = state.tickets.all().under((lab, caller.id)).reversed().to_list()
+    TicketList { tickets: rows.map((((_, _, id), ticket)) => view(id, ticket)) }
+  })
+}
+
+data NewTicket is Json { seat: Label, exercise: Label, error: ErrorText, private: Bool = false }
+
+fn ask(caller: Student, request: Request, new: NewTicket) -> Response {
+  problem = Problem(new.exercise, new.error)
+  database.write(request, caller, (state, tx) => {
+    lab = state.require_open_lab()
+    if state.tickets.find(it => it.open, (lab, tx.user_id)) is not none {
+      fail error.conflict("You already have an open ticket.", code: "ticket_open")
+    }
+
+    id = tx.new_id()
+    ticket = Ticket {
+      seat: new.seat,
+      exercise: new.exercise,
+      error_text: new.error,
+      problem,
+      is_private: new.private,
+      asked_at: tx.now,
+    }
+
+    state.tickets.insert((lab, tx.user_id, id), ticket)
+    Created(view(id, ticket)).respond()
+  })
+}
+
+fn withdraw(caller: Student, request: Request, id: Str) -> Response {
+  database.write(request, caller, (state, tx) => {
+    key = (state.require_open_lab(), tx.user_id, copy id)
+    var ticket = error.found(state.tickets.get(key))
+    if ticket.status is not :waiting {
+      fail error.conflict("That ticket isn't waiting.", code: "not_waiting")
+    }
+
+    ticket.status = :withdrawn
+    state.tickets.put(key, ticket)
+    http.json_of(200, view(id, ticket))
+  })
+}
