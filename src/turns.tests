@@ -1,0 +1,54 @@
+import ./problem { Problem }
+
+fn student(
+  name: Str,
+  asked_minute: Int,
+  minutes_had: Int = 0,
+  error_text: Str = "KeyError: 'x'",
+  is_private: Bool = false,
+) -> Waiting {
+  ticket = Ticket {
+    seat: "A1",
+    exercise: "3",
+    error_text,
+    problem: Problem("3", error_text),
+    is_private,
+    asked_at: Moment.epoch() + 1m * asked_minute,
+  }
+
+  Waiting { key: ("lab", name, name), ticket, minutes_had }
+}
+
+fn names(queue: [Waiting]) -> Text { queue.map(one => one.key.1).join(" ") }
+
+expect next_group([]) == []
+
+test "the least help comes first, and then the longest wait" {
+  waiting = [student("ann", 1, minutes_had: 5), student("bo", 9), student("cy", 4)]
+  expect names(in_order(waiting)) == "cy bo ann"
+}
+
+test "of two who asked at the same moment, the earlier ticket comes first" {
+  expect names(in_order([student("bo", 1), student("ann", 1)])) == "ann bo"
+}
+
+test "a group has the students who match its first" {
+  waiting = [student("cy", 3), student("bo", 2, error_text: "EOFError"), student("ann", 1)]
+  expect names(next_group(waiting)) == "ann cy"
+}
+
+test "a large group doesn't go ahead of one student who has had less help" {
+  waiting = [student("ann", 1, 2), student("bo", 2, 2), student("cy", 3, 1, "EOFError")]
+  expect names(next_group(waiting)) == "cy"
+}
+
+test "a private student neither leads a group nor joins one" {
+  (ann, bo) = (student("ann", 2), student("bo", 4))
+  expect names(next_group([ann, bo, student("pia", 1, is_private: true)])) == "pia"
+  expect names(next_group([ann, bo, student("pia", 3, is_private: true)])) == "ann bo"
+}
+
+test "a full group has the six who deserve it most" {
+  waiting = List.filled_by(8, at => student("s{at}", at, minutes_had: if at == 2 { 1 } else { 0 }))
+  expect names(next_group(waiting)) == "s0 s1 s3 s4 s5 s6"
+}
