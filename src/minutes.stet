@@ -1,0 +1,32 @@
+// How long a visit was, and how its minutes are divided.
+
+// A minute that has begun counts, so even the shortest visit moves the queue on.
+pub fn between(started_at: Moment, finished_at: Moment) -> Size {
+  claim result >= 1
+  claim if finished_at > started_at {
+    (result - 1) * 60_000_000 < (finished_at - started_at).micros() <= result * 60_000_000
+  }
+
+  max((finished_at - started_at).micros().ceil_div(1m.micros()), 1)
+}
+
+// Returns each member's share. The odd minutes go to the first members, who have had the least.
+pub fn divide(minutes: Size, members: Size) -> List<Size> {
+  require members > 0
+  claim result.size == members and result.sum() == minutes
+
+  // Nobody is charged more than a minute over anyone else.
+  claim every one in result {
+    every other in result { one <= other + 1 }
+  }
+
+  (each_gets, odd_minutes) = (minutes / members, minutes % members)
+  var shares = List<Size>()
+  for at in 0..members {
+    invariant shares.sum() == each_gets * at + min(at, odd_minutes)
+
+    shares.push(if at < odd_minutes { each_gets + 1 } else { each_gets })
+  }
+
+  shares
+}
