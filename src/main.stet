@@ -12,6 +12,7 @@ import server/saved_state
 import ./access { instructor_role }
 import ./accounts
 import ./labs
+import ./queue
 import ./state { database }
 import ./tickets
 
@@ -19,6 +20,7 @@ fn add_routes(edit router: http.Router<Text>) {
   accounts.add_routes(edit router)
   labs.add_routes(edit router)
   tickets.add_routes(edit router)
+  queue.add_routes(edit router)
   router.health("/healthz", () => true)
 }
 

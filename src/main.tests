@@ -4,7 +4,7 @@ import server/access_test { Customer }
 import server/request_search
 import server/scenarios { anonymous, kill, start }
 import server/two_worlds
-import ./scene { ask, instructor, log_in, open_lab, server_settings, sign_up }
+import ./scene { ask, assistant, instructor, log_in, open_lab, seats, server_settings, sign_up }
 
 with scenarios
 
@@ -132,6 +132,22 @@ test "only its student withdraws a ticket, and may then ask again" {
   })
 }
 
+// ## The queue
+
+test "assistants see the queue in order, until they're dismissed" {
+  with_lab(() => {
+    (tom, ann, bo, cy) = (assistant("tom"), sign_up("ann"), sign_up("bo"), sign_up("cy"))
+    _ = ask(bo, "B2")
+    _ = cy.post("/tickets/{ask(cy, "C3").text_at("id")}/withdraw", "")
+    _ = ask(ann, "A1")
+    expect seats(tom.get("/queue"), "queue") == "B2 A1"
+    expect ann.get("/queue").status() == 403
+
+    expect instructor().delete("/assistants/tom").status() == 204
+    expect tom.get("/queue").status() == 403
+  })
+}
+
 // ## Every route
 
 // A customer is one student. The tests below find each route by themselves.
@@ -142,7 +158,7 @@ fn set_up_student(name: Str) -> Customer {
   Customer {
     people: [student],
     staff: [instructor()],
-    staff_only: ["/labs/*", "/assistants/*"],
+    staff_only: ["/labs/*", "/assistants/*", "/queue"],
     leavers: [(spare, spare.new_request("POST", "/logout", ""))],
   }
 }

@@ -31,3 +31,14 @@ pub fn ask(
   body = json.object().put("seat", seat).put("exercise", "3").put("error", error_text)
   student.post("/tickets", body.put("private", private).finish())
 }
+
+pub fn assistant(name: Str) -> TestClient {
+  member = sign_up(name)
+  expect instructor().put("/assistants/{name}", "").status() == 204
+  member
+}
+
+// Returns the seats in one of a reply's lists, as in "A1 B2".
+pub fn seats(reply: Reply, list: Str) -> Text {
+  List.filled_by(reply.int_at("{list}.size"), at => reply.text_at("{list}.{at}.seat")).join(" ")
+}

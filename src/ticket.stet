@@ -24,4 +24,5 @@ pub data Ticket {
   is_private: Bool,
   asked_at: Moment,
   status: Status = :waiting,
+  minutes: Size = 0,  // its share of each visit that it has had
 }

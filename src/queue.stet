@@ -1,0 +1,63 @@
+// The queue of the open lab, which assistants look at and take their work from.
+import json { Json }
+import server/http { Request }
+import server/verbs { Verbs }
+import ./access { Assistant }
+import ./state { database, State }
+import ./turns { Waiting }
+
+pub fn add_routes(edit router: http.Router<Text>) { router.read("GET /queue", show) }
+
+// Returns the tickets that are waiting in a lab, in no useful order.
+pub fn waiting_in(state: State, lab: Str) -> List<Waiting> {
+  claim every one in result {
+    one.key.0 == lab
+      and one.ticket.status is :waiting
+      and state.tickets.row(one.key) is some(ticket)
+      and identical(ticket, one.ticket)
+  }
+
+  var waiting = List<Waiting>()
+  for row in state.tickets.all().under(lab) {
+    ticket = row.value()
+    if ticket.status is not :waiting { continue }
+    key = row.key()
+    waiting.push(Waiting { key, ticket, minutes_had: minutes_had(state, lab, key.1) })
+  }
+
+  waiting
+}
+
+// This counts a student's earlier tickets too, so that asking again doesn't start them at 0.
+fn minutes_had(state: State, lab: Str, student: Str) -> Int {
+  state.tickets.all().under((lab, student)).map(row => row.value().minutes).sum()
+}
+
+data Place is Json {
+  seat: Text,
+  exercise: Text,
+  problem: Text,
+  private: Bool,
+  waiting_since: Moment,
+  minutes_had: Int,
+}
+
+data QueueView is Json { queue: List<Place> }
+
+fn show(_: Assistant, request: Request) -> QueueView {
+  database.read(request, state => {
+    lab = state.open_lab else return QueueView { queue: [] }
+    QueueView { queue: turns.in_order(waiting_in(state, lab)).map(one => place(one)) }
+  })
+}
+
+fn place(one: Waiting) -> Place {
+  Place {
+    seat: one.ticket.seat,
+    exercise: one.ticket.exercise,
+    problem: one.ticket.problem.gist.text,
+    private: one.ticket.is_private,
+    waiting_since: one.ticket.asked_at,
+    minutes_had: one.minutes_had,
+  }
+}
