@@ -15,12 +15,14 @@ import ./labs
 import ./queue
 import ./state { database }
 import ./tickets
+import ./visits
 
 fn add_routes(edit router: http.Router<Text>) {
   accounts.add_routes(edit router)
   labs.add_routes(edit router)
   tickets.add_routes(edit router)
   queue.add_routes(edit router)
+  visits.add_routes(edit router)
   router.health("/healthz", () => true)
 }
 

@@ -148,6 +148,50 @@ test "assistants see the queue in order, until they're dismissed" {
   })
 }
 
+// ## Visits
+
+test "an assistant gets the first student, and those who match and don't mind a group" {
+  with_lab(() => {
+    (tom, uma, vic) = (assistant("tom"), assistant("uma"), assistant("vic"))
+    expect tom.post("/visits", "").status() == 204
+
+    _ = ask(sign_up("ann"), "A1", "line 3\nNameError: name 'n' is not defined")
+    _ = ask(sign_up("pia"), "P4", private: true)
+    _ = ask(sign_up("bo"), "B2", "ZeroDivisionError: division by zero")
+    _ = ask(sign_up("cy"), "C3", "line 70\nNameError: name 'size' is not defined")
+    expect seats(tom.post("/visits", ""), "tickets") == "A1 C3"
+    expect tom.post("/visits", "").text_at("error") == "visit_under_way"
+    expect seats(uma.post("/visits", ""), "tickets") == "P4"
+
+    expect seats(vic.get("/queue"), "queue") == "B2"
+    expect seats(vic.get("/visits"), "visits.0.tickets") == "A1 C3"
+    expect log_in("cy").get("/tickets").text_at("tickets.0.status") == "being_helped"
+    expect log_in("bo").post("/visits", "").status() == 403
+  })
+}
+
+test "of two assistants who ask at once, only one is sent to a student" {
+  with_lab(() => {
+    assistants = [assistant("tom"), assistant("uma")]
+    _ = ask(sign_up("ann"), "A1")
+    statuses = simulate(
+      only: [],
+      () => tasks.map_index(2, at => assistants[at].post("/visits", "").status()),
+    )
+    expect statuses.sorted() == [201, 204]
+  })
+}
+
+test "a student who withdraws as an assistant sets off is either visited or withdrawn" {
+  with_lab(() => {
+    (tom, ann) = (assistant("tom"), sign_up("ann"))
+    calls = [(tom, "/visits"), (ann, "/tickets/{ask(ann, "A1").text_at("id")}/withdraw")]
+    statuses =
+      simulate(only: [], () => tasks.map_index(2, at => calls[at].0.post(calls[at].1, "").status()))
+    expect statuses == [201, 409] or statuses == [204, 200]
+  })
+}
+
 // ## Every route
 
 // A customer is one student. The tests below find each route by themselves.
@@ -158,7 +202,7 @@ fn set_up_student(name: Str) -> Customer {
   Customer {
     people: [student],
     staff: [instructor()],
-    staff_only: ["/labs/*", "/assistants/*", "/queue"],
+    staff_only: ["/labs/*", "/assistants/*", "/queue", "/visits/*"],
     leavers: [(spare, spare.new_request("POST", "/logout", ""))],
   }
 }

@@ -2,8 +2,8 @@
 import error
 import server/saved_state { Tx }
 import server/store
-import ./access { instructor_role }
-import ./ticket { Ticket, TicketKey }
+import ./access { assistant_role, instructor_role }
+import ./ticket { Status, Ticket, TicketKey }
 
 pub type Title = Text
   where not it.is_blank() and it.char_count() <= 100, "must have 1 to 100 characters"
@@ -20,10 +20,32 @@ pub TicketIndexes is store.Indexes<TicketKey, Ticket> {
   }
 }
 
+// An assistant's visit to one student or a group.
+pub data Visit {
+  assistant: Text,
+  started_at: Moment,
+  tickets: List<TicketKey>,  // the most deserving student's first
+  minutes: Size? = none,     // its length, once it has finished
+}
+
+pub fn Visit.is_under_way(self) -> Bool { @minutes is none }
+
+// The ids of the lab and the visit.
+pub type VisitKey = (Text, Text)
+
+pub data VisitIndexes { under_way: store.Index<Text> }  // by assistant
+
+pub VisitIndexes is store.Indexes<VisitKey, Visit> {
+  fn add_keys(edit self, _key: VisitKey, visit: Visit) {
+    if visit.is_under_way() { @under_way.add_unique(visit.assistant) }
+  }
+}
+
 pub type State {
   pub labs: store.Table<Text, Lab> = store.Table(),
   pub open_lab: Text? = none,  // the id of the lab that's running
   pub tickets: store.Table<TicketKey, Ticket, store.InMemory, TicketIndexes> = store.Table(),
+  pub visits: store.Table<VisitKey, Visit, store.InMemory, VisitIndexes> = store.Table(),
 }
 
 pub State is store.Tables
@@ -35,6 +57,11 @@ pub fn State.require_open_lab(self) -> Text {
   @open_lab else fail error.conflict("No lab is open.", code: "no_open_lab")
 }
 
+// For a key that came from a stored row.
+pub fn State.ticket(self, key: TicketKey) -> Ticket {
+  @tickets.get(key) else panic("a ticket is never removed")
+}
+
 const most_tickets_per_student = 100
 const most_tickets_per_lab = 5_000
 
@@ -43,7 +70,7 @@ pub State is saved_state.Stored {
 
   fn rules(before: State, after: State, edit tx: Tx) {
     // A new table won't compile until it's listed here.
-    State { labs, open_lab, tickets } = after
+    State { labs, open_lab, tickets, visits } = after
 
     labs_are_unchanged =
       open_lab == before.open_lab and labs.all_changes(before.labs, (_, _, _) => false)
@@ -60,11 +87,39 @@ pub State is saved_state.Stored {
     kept_as_asked = tx.keeps_rule("a ticket keeps its waiting time and its privacy", as_asked)
     proved require kept_as_asked
 
-    by_its_student =
-      tickets.all_changes(before.tickets, ((_, student, _), _, _) => student == tx.user_id)
+    by_its_student = tickets.all_changes(before.tickets, ((_, student, _), was, now) => {
+      student == tx.user_id or is_step_of_visit(was?.status, now?.status)
+    })
+
     kept_by_its_student = tx.keeps_rule("only its student speaks for a ticket", by_its_student)
     proved require kept_by_its_student
 
+    in_private = visits.all_new_values(
+      before.visits,
+      visit => visit.tickets,
+      keys => {
+        keys.size == 1 or keys.all(key => before.tickets.get(key)?.is_private == false)
+      },
+    )
+
+    kept_in_private = tx.keeps_rule("a private student is never grouped", in_private)
+    proved require kept_in_private
+
+    were_waiting = visits.all_new_values(
+      before.visits,
+      visit => visit.tickets,
+      keys => {
+        keys.all(
+          key => before.tickets.get(key)?.status == :waiting
+            and tickets.get(key)?.status == :being_helped
+        )
+      },
+    )
+
+    kept_were_waiting = tx.keeps_rule("a visit takes its students out of the queue", were_waiting)
+    proved require kept_were_waiting
+
+    guard_visits(before, after, edit tx)
     guard_quotas(after, edit tx)
   }
 }
@@ -72,6 +127,28 @@ pub State is saved_state.Stored {
 fn stays_as_asked(old_ticket: Ticket?, new_ticket: Ticket?) -> Bool {
   was = old_ticket else return true
   new_ticket is some(now) and now.asked_at == was.asked_at and now.is_private == was.is_private
+}
+
+// The changes to a ticket that an assistant makes. The rest are for its student.
+fn is_step_of_visit(was: Status?, now: Status?) -> Bool { was == :waiting and now == :being_helped }
+
+fn guard_visits(before: State, after: State, edit tx: Tx) {
+  tx.guard_rule(
+    "only an assistant makes a visit",
+    tx.role >= assistant_role or after.visits.all_changes(before.visits, (_, _, _) => false),
+  )
+
+  being_helped = after.tickets.total_change(
+    before.tickets,
+    ticket => if ticket.status is :being_helped { 1 } else { 0 },
+  )
+  in_visits = after.visits.total_change(before.visits, visit => if visit.is_under_way() {
+    visit.tickets.size
+  } else {
+    0
+  })
+
+  tx.guard_rule("a student is being helped just while their visit lasts", being_helped == in_visits)
 }
 
 // An honest request can break these, so they have a message for the caller.

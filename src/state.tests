@@ -103,3 +103,42 @@ test "a lab has at most 5,000 tickets" {
   expect broken_by(before, "cy", 0, state => state.tickets.put(key_of("cy"), ask))
     == "This lab has too many tickets."
 }
+
+fn start_visit(edit state: State, id: Str, students: [Str]) {
+  tickets = students.map(student => key_of(student))
+  state.visits.put(("monday", id), Visit { assistant: id, started_at: Moment.epoch(), tickets })
+  for student in students {
+    edit_ticket(edit state, student, ticket => ticket.status = :being_helped)
+  }
+}
+
+fn broken_by_visit(before: State, students: [Str]) -> Text? {
+  broken_by(before, "tom", assistant_role, state => start_visit(edit state, "tom", students))
+}
+
+test "a private student is never grouped" {
+  expect broken_by_visit(monday(), ["ann", "bo"]) is none
+  expect broken_by_visit(monday(), ["pia"]) is none
+  expect broken_by_visit(monday(), ["ann", "pia"]) == "a private student is never grouped"
+  expect broken_by_visit(monday(), ["pia", "ann"]) == "a private student is never grouped"
+}
+
+test "two assistants are never sent to one student" {
+  var before = monday()
+  start_visit(edit before, "uma", ["ann"])
+  expect broken_by_visit(before, ["ann"]) == "a visit takes its students out of the queue"
+}
+
+test "only an assistant makes a visit" {
+  expect broken_by(monday(), "bo", 0, state => start_visit(edit state, "bo", ["ann"]))
+    == "only an assistant makes a visit"
+}
+
+test "a student is being helped just while their visit lasts" {
+  rule = "a student is being helped just while their visit lasts"
+  expect broken_by(monday(), "bo", 0, state => {
+    edit_ticket(edit state, "ann", ticket => ticket.status = :being_helped)
+  }) == rule
+
+  expect broken_by_visit(monday(), ["ann", "ann"]) == rule
+}

@@ -10,6 +10,7 @@ pub type ErrorText = Text
 
 pub table Status | is_open: Bool {
   waiting        | true
+  being_helped   | true
   withdrawn      | false
 }
 
