@@ -10,3 +10,8 @@ pub const instructor_role = 2
 pub type Student = http.SignedIn<Text>
 pub type Assistant = verbs.HasRole<Text, assistant_role>
 pub type Instructor = http.Staff<Text>
+
+// An instructor may finish anyone's, or an assistant who left would keep their students waiting.
+pub fn may_finish_visit(by: Assistant, visits_assistant: Str) -> Bool {
+  by.caller.id == visits_assistant or by.caller.role >= instructor_role
+}

@@ -57,6 +57,11 @@ fn close(caller: Instructor, request: Request, id: Str) -> Response {
       fail error.conflict("That lab is closed.", code: "lab_closed")
     }
 
+    // Finishing them here would charge a forgotten visit's students for the rest of the lab.
+    if state.visits.all_by(it => it.under_way).count() > 0 {
+      fail error.conflict("Finish the visits that are under way first.", code: "visit_under_way")
+    }
+
     lab.closed_at = tx.now
     state.labs.put(id, lab)
     state.open_lab = none

@@ -2,9 +2,11 @@
 import tasks
 import server/access_test { Customer }
 import server/request_search
-import server/scenarios { anonymous, kill, start }
+import server/scenarios { anonymous, kill, start, wait }
 import server/two_worlds
-import ./scene { ask, assistant, instructor, log_in, open_lab, seats, server_settings, sign_up }
+import ./scene {
+  ask, assistant, finish, instructor, log_in, open_lab, seats, server_settings, sign_up,
+}
 
 with scenarios
 
@@ -189,6 +191,42 @@ test "a student who withdraws as an assistant sets off is either visited or with
     statuses =
       simulate(only: [], () => tasks.map_index(2, at => calls[at].0.post(calls[at].1, "").status()))
     expect statuses == [201, 409] or statuses == [204, 200]
+  })
+}
+
+test "a visit's minutes are divided among its students, once" {
+  with_lab(() => {
+    tom = assistant("tom")
+    students = ["ann", "bo", "cy"].map(name => sign_up(name))
+    for student in students { _ = ask(student, "A1") }
+    visit = tom.post("/visits", "")
+    wait(9m + 30s)
+    finished = finish(tom, visit)
+    expect finished.int_at("minutes") == 10 and finished.json_at("shares") == "[4,3,3]"
+    expect finish(tom, visit).text_at("error") == "visit_finished"
+    expect students.map(student => student.get("/tickets").int_at("tickets.0.minutes")) == [4, 3, 3]
+
+    // They aren't visited again unless they say that they're still stuck.
+    expect tom.post("/visits", "").status() == 204
+    expect tom.get("/visits").int_at("visits.size") == 0
+  })
+}
+
+test "the instructor can finish a forgotten visit with its true length, and then close the lab" {
+  with_server(() => {
+    (ida, tom, uma) = (instructor(), assistant("tom"), assistant("uma"))
+    close = "/labs/{open_lab(ida)}/close"
+    _ = ask(sign_up("ann"), "A1")
+    visit = tom.post("/visits", "")
+    wait(89m + 30s)
+    expect ida.post(close, "").text_at("error") == "visit_under_way"
+    expect finish(uma, visit).status() == 403
+    for minutes in ["91", "-1", "", "soon"] {
+      expect finish(ida, visit, "?minutes={minutes}").status() == 400
+    }
+
+    expect finish(ida, visit, "?minutes=4").int_at("tickets.0.minutes") == 4
+    expect ida.post(close, "").status() == 200
   })
 }
 

@@ -42,3 +42,7 @@ pub fn assistant(name: Str) -> TestClient {
 pub fn seats(reply: Reply, list: Str) -> Text {
   List.filled_by(reply.int_at("{list}.size"), at => reply.text_at("{list}.{at}.seat")).join(" ")
 }
+
+pub fn finish(helper: TestClient, visit: Reply, query: Str = "") -> Reply {
+  helper.post("/visits/{visit.text_at("id")}/finish{query}", "")
+}

@@ -119,6 +119,12 @@ pub State is saved_state.Stored {
     kept_were_waiting = tx.keeps_rule("a visit takes its students out of the queue", were_waiting)
     proved require kept_were_waiting
 
+    minutes_add_up = tickets.total_change(before.tickets, ticket => ticket.minutes)
+      == visits.total_change(before.visits, visit => visit.minutes else 0)
+    kept_minutes_add_up =
+      tx.keeps_rule("students are charged just what visits took", minutes_add_up)
+    proved require kept_minutes_add_up
+
     guard_visits(before, after, edit tx)
     guard_quotas(after, edit tx)
   }
@@ -130,7 +136,9 @@ fn stays_as_asked(old_ticket: Ticket?, new_ticket: Ticket?) -> Bool {
 }
 
 // The changes to a ticket that an assistant makes. The rest are for its student.
-fn is_step_of_visit(was: Status?, now: Status?) -> Bool { was == :waiting and now == :being_helped }
+fn is_step_of_visit(was: Status?, now: Status?) -> Bool {
+  (was, now) is (some(:waiting), some(:being_helped)) | (some(:being_helped), some(:visited))
+}
 
 fn guard_visits(before: State, after: State, edit tx: Tx) {
   tx.guard_rule(

@@ -142,3 +142,24 @@ test "a student is being helped just while their visit lasts" {
 
   expect broken_by_visit(monday(), ["ann", "ann"]) == rule
 }
+
+// Finishes a visit of five minutes to Ann and Bo.
+fn broken_by_charging(anns_share: Size, bos_share: Size) -> Text? {
+  var before = monday()
+  start_visit(edit before, "tom", ["ann", "bo"])
+  broken_by(before, "tom", assistant_role, state => {
+    expect state.visits.update(("monday", "tom"), visit => visit.minutes = 5)
+    for (student, share) in [("ann", anns_share), ("bo", bos_share)] {
+      edit_ticket(edit state, student, ticket => {
+        ticket.status = :visited
+        ticket.minutes = share
+      })
+    }
+  })
+}
+
+test "students are charged just what visits took" {
+  expect broken_by_charging(3, 2) is none
+  expect broken_by_charging(2, 2) == "students are charged just what visits took"
+  expect broken_by_charging(3, 3) == "students are charged just what visits took"
+}

@@ -11,6 +11,7 @@ pub type ErrorText = Text
 pub table Status | is_open: Bool {
   waiting        | true
   being_helped   | true
+  visited        | true  // until the student says whether they're unstuck
   withdrawn      | false
 }
 

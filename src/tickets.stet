@@ -24,6 +24,7 @@ pub data TicketView is Json {
   private: Bool,
   waiting_since: Moment,
   status: Status,
+  minutes: Int,
 }
 
 pub fn view(id: Str, ticket: Ticket) -> TicketView {
@@ -36,6 +37,7 @@ pub fn view(id: Str, ticket: Ticket) -> TicketView {
     private: ticket.is_private,
     waiting_since: ticket.asked_at,
     status: ticket.status,
+    minutes: ticket.minutes,
   }
 }
 

@@ -4,23 +4,37 @@ import json { Json }
 import server/http { Created, Reply, Request, Response }
 import server/verbs { Verbs }
 import ./access { Assistant }
+import ./minutes
 import ./queue
 import ./state { database, State, Visit }
+import ./ticket { TicketKey }
 import ./tickets { TicketView }
 import ./turns
 
 pub fn add_routes(edit router: http.Router<Text>) {
   router.read("GET /visits", list)
   router.write("POST /visits", start)
+  router.write("POST /visits/:id/finish", finish)
 }
 
-data VisitView is Json { id: Text, assistant: Text, started_at: Moment, tickets: List<TicketView> }
+// `minutes` and `shares` are left out until the visit finishes. The shares are in the tickets'
+// order.
+data VisitView is Json {
+  id: Text,
+  assistant: Text,
+  started_at: Moment,
+  minutes: Size?,
+  shares: List<Size>?,
+  tickets: List<TicketView>,
+}
 
 fn view(state: State, id: Str, visit: Visit) -> VisitView {
   VisitView {
     id,
     assistant: visit.assistant,
     started_at: visit.started_at,
+    minutes: visit.minutes,
+    shares: visit.minutes.map(length => minutes.divide(length, visit.tickets.size)),
     tickets: visit.tickets.map(key => tickets.view(key.2, state.ticket(key))),
   }
 }
@@ -57,4 +71,49 @@ fn start(by: Assistant, request: Request) -> Response {
 
     Created(view(state, id, visit)).respond()
   })
+}
+
+// A visit that was left running can be given its true length, so its students aren't overcharged.
+data Correction { minutes: Size? }
+Correction is http.Query { null_is_none = false }
+
+fn finish(by: Assistant, request: Request, id: Str, correction: Correction) -> Response {
+  database.write(request, by.caller, (state, tx) => {
+    lab = state.require_open_lab()
+    var visit = error.found(state.visits.get((lab, id)))
+    if not access.may_finish_visit(by, visit.assistant) {
+      fail error.forbidden("That's another assistant's visit.", code: "not_your_visit")
+    }
+
+    if not visit.is_under_way() {
+      fail error.conflict("That visit has finished.", code: "visit_finished")
+    }
+
+    measured = minutes.between(visit.started_at, tx.now)
+    length = correction.minutes else measured
+    error.check(length <= measured, "minutes can be at most {measured}.", code: "too_long")
+
+    visit.minutes = length
+    state.visits.put((lab, id), visit)
+    charge_students(edit state, lab, visit.tickets, length)
+    http.json_of(200, view(state, id, visit))
+  })
+}
+
+// Gives each ticket its share of a visit's length, and leaves it for its student to answer.
+fn charge_students(edit state: State, lab: Str, keys: [TicketKey], length: Size) {
+  shares = minutes.divide(length, keys.size)
+  for at, key in keys {
+    invariant state.tickets.sum_change(old state.tickets, ticket => ticket.minutes)
+      == shares[..at].sum()
+
+    var ticket = state.ticket(key)
+    if key.0 != lab or ticket.status is not :being_helped {
+      panic("a visit's tickets are in its lab, and are being helped until it finishes")
+    }
+
+    ticket.status = :visited
+    ticket.minutes += shares[at]
+    state.tickets.put(key, ticket)
+  }
 }
