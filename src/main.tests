@@ -5,7 +5,7 @@ import server/request_search
 import server/scenarios { anonymous, kill, start, wait }
 import server/two_worlds
 import ./scene {
-  ask, assistant, finish, instructor, log_in, open_lab, seats, server_settings, sign_up,
+  answer, ask, assistant, finish, instructor, log_in, open_lab, seats, server_settings, sign_up,
 }
 
 with scenarios
@@ -230,17 +230,74 @@ test "the instructor can finish a forgotten visit with its true length, and then
   })
 }
 
+// ## Answers
+
+test "a student answers for themselves, once their visit has finished" {
+  with_lab(() => {
+    (tom, ann) = (assistant("tom"), sign_up("ann"))
+    ticket = ask(ann, "A1")
+    expect answer(ann, ticket, unstuck: true).text_at("error") == "wrong_status"
+    visit = tom.post("/visits", "")
+    expect answer(ann, ticket, unstuck: false).status() == 409
+    _ = finish(tom, visit)
+
+    expect ask(ann, "A1").text_at("error") == "ticket_open"
+    expect answer(tom, ticket, unstuck: true).status() == 404
+    expect answer(ann, ticket, unstuck: true).text_at("status") == "unstuck"
+    expect answer(ann, ticket, unstuck: false).status() == 409
+    expect tom.post("/visits", "").status() == 204
+  })
+}
+
+test "a student who is still stuck keeps their waiting time, and one who asks anew keeps only their minutes" {
+  with_lab(() => {
+    (tom, ann, bo, cy) = (assistant("tom"), sign_up("ann"), sign_up("bo"), sign_up("cy"))
+    (anns, bos) = (ask(ann, "A1"), ask(bo, "B2"))
+    visit = tom.post("/visits", "")
+    wait(5m + 30s)
+    _ = finish(tom, visit)
+
+    _ = answer(ann, anns, unstuck: true)
+    _ = ask(ann, "A1")
+    wait(1m)
+    expect answer(bo, bos, unstuck: false).text_at("waiting_since") == bos.text_at("waiting_since")
+    _ = ask(cy, "C3")
+
+    // Cy has had no help, and the others have had three minutes each.
+    queue = tom.get("/queue")
+    expect seats(queue, "queue") == "C3 B2 A1" and queue.int_at("queue.2.minutes_had") == 3
+  })
+}
+
+test "help in an earlier lab doesn't count" {
+  with_server(() => {
+    (ida, ann) = (instructor(), sign_up("ann"))
+    lab = open_lab(ida)
+    _ = ask(ann, "A1")
+    expect finish(ida, ida.post("/visits", "")).int_at("minutes") == 1
+    _ = ida.post("/labs/{lab}/close", "")
+
+    _ = open_lab(ida)
+    _ = ask(ann, "A1")
+    expect ida.get("/queue").int_at("queue.0.minutes_had") == 0
+  })
+}
+
 // ## Every route
 
 // A customer is one student. The tests below find each route by themselves.
 fn set_up_student(name: Str) -> Customer {
   (student, spare) = (sign_up(name), log_in(name))
   _ = student.post("/tickets/{ask(student, name).text_at("id")}/withdraw", "")
-  _ = ask(student, name, "{name} is stuck")
+  ticket = ask(student, name, "{name} is stuck")
+  helper = assistant("{name}-helper")
+  _ = finish(helper, helper.post("/visits", ""))
+  _ = answer(student, ticket, unstuck: false)
   Customer {
     people: [student],
-    staff: [instructor()],
+    staff: [instructor(), helper],
     staff_only: ["/labs/*", "/assistants/*", "/queue", "/visits/*"],
+    refused: [(helper, "/labs/*"), (helper, "/assistants/*")],
     leavers: [(spare, spare.new_request("POST", "/logout", ""))],
   }
 }
@@ -257,10 +314,13 @@ test "no sequence of requests breaks a rule" (seed: request_search.Seed) {
 test "no other student can tell that Ann has asked for help" {
   two_worlds.run(with_lab, worlds => {
     (ann, bo) = (sign_up("ann"), sign_up("bo"))
+    bos = ask(bo, "B2")
     _ = worlds.secretly(
       owner: ann,
       outsiders: [bo, anonymous()],
       () => ask(ann, "A1", private: true),
     )
+
+    _ = answer(bo, bos, unstuck: false)
   })
 }

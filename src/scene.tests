@@ -46,3 +46,8 @@ pub fn seats(reply: Reply, list: Str) -> Text {
 pub fn finish(helper: TestClient, visit: Reply, query: Str = "") -> Reply {
   helper.post("/visits/{visit.text_at("id")}/finish{query}", "")
 }
+
+pub fn answer(student: TestClient, ticket: Reply, unstuck: Bool) -> Reply {
+  body = json.object().put("unstuck", unstuck).finish()
+  student.post("/tickets/{ticket.text_at("id")}/answer", body)
+}

@@ -12,6 +12,7 @@ pub table Status | is_open: Bool {
   waiting        | true
   being_helped   | true
   visited        | true  // until the student says whether they're unstuck
+  unstuck        | false
   withdrawn      | false
 }
 
@@ -27,4 +28,26 @@ pub data Ticket {
   asked_at: Moment,
   status: Status = :waiting,
   minutes: Size = 0,  // its share of each visit that it has had
+}
+
+// What a student can say about their ticket.
+pub type Answer = unstuck | still_stuck | leaving
+
+// Returns none if they can't say that now. During a visit they can't say anything, since they have
+// a share of its minutes to come.
+table status_after(status: Status, answer: Answer) -> Status? {
+  :visited             | :unstuck     => :unstuck
+  :visited             | :still_stuck => :waiting
+  :visited or :waiting | :leaving     => :withdrawn
+  _                    | _            => none
+}
+
+// Returns false if the answer doesn't fit the ticket's status.
+pub fn Ticket.take_answer(edit self, answer: Answer) -> Bool {
+  claim if old @status is :visited and answer is :still_stuck { result and @status is :waiting }
+  claim if result and answer is not :still_stuck { not @status.is_open }
+  claim @asked_at == old @asked_at and @minutes == old @minutes
+
+  @status = status_after(@status, answer) else return false
+  true
 }

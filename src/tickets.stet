@@ -7,11 +7,12 @@ import server/verbs { Verbs }
 import ./access { Student }
 import ./problem { Problem }
 import ./state { database }
-import ./ticket { ErrorText, Label, Status, Ticket }
+import ./ticket { Answer, ErrorText, Label, Status, Ticket }
 
 pub fn add_routes(edit router: http.Router<Text>) {
   router.read("GET /tickets", list)
   router.write("POST /tickets", ask)
+  router.write("POST /tickets/:id/answer", answer)
   router.write("POST /tickets/:id/withdraw", withdraw)
 }
 
@@ -77,15 +78,24 @@ fn ask(caller: Student, request: Request, new: NewTicket) -> Response {
   })
 }
 
+data Outcome is Json { unstuck: Bool }
+
+fn answer(caller: Student, request: Request, id: Str, outcome: Outcome) -> Response {
+  save_answer(caller, request, id, if outcome.unstuck { :unstuck } else { :still_stuck })
+}
+
 fn withdraw(caller: Student, request: Request, id: Str) -> Response {
+  save_answer(caller, request, id, :leaving)
+}
+
+fn save_answer(caller: Student, request: Request, id: Str, said: Answer) -> Response {
   database.write(request, caller, (state, tx) => {
     key = (state.require_open_lab(), tx.user_id, copy id)
     var ticket = error.found(state.tickets.get(key))
-    if ticket.status is not :waiting {
-      fail error.conflict("That ticket isn't waiting.", code: "not_waiting")
+    if not ticket.take_answer(said) {
+      fail error.conflict("That ticket's status is {ticket.status}.", code: "wrong_status")
     }
 
-    ticket.status = :withdrawn
     state.tickets.put(key, ticket)
     http.json_of(200, view(id, ticket))
   })
