@@ -12,10 +12,10 @@ pub fn add_routes(edit router: http.Router<Text>) {
   router.write("POST /labs/:id/close", close)
 }
 
-data LabView { id: Text, title: Text, opened_at: Moment, closed_at: Moment? }
-LabView is Json { writes_null = true }
+pub data LabView { id: Text, title: Text, opened_at: Moment, closed_at: Moment? }
+pub LabView is Json { writes_null = true }
 
-fn view(id: Str, lab: Lab) -> LabView {
+pub fn view(id: Str, lab: Lab) -> LabView {
   LabView { id, title: lab.title, opened_at: lab.opened_at, closed_at: lab.closed_at }
 }
 

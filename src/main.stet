@@ -13,6 +13,7 @@ import ./access { instructor_role }
 import ./accounts
 import ./labs
 import ./queue
+import ./report
 import ./state { database }
 import ./tickets
 import ./visits
@@ -23,6 +24,7 @@ fn add_routes(edit router: http.Router<Text>) {
   tickets.add_routes(edit router)
   queue.add_routes(edit router)
   visits.add_routes(edit router)
+  report.add_routes(edit router)
   router.health("/healthz", () => true)
 }
 

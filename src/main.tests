@@ -283,6 +283,44 @@ test "help in an earlier lab doesn't count" {
   })
 }
 
+// ## The report
+
+test "the report ranks a lab's problems by their minutes, and outlasts the lab" {
+  with_server(() => {
+    (ida, ann, bo, cy) = (instructor(), sign_up("ann"), sign_up("bo"), sign_up("cy"))
+    lab = open_lab(ida)
+    _ = ask(ann, "A1", "KeyError: 'ann'")
+    bos = ask(bo, "B2", "IndexError: list index out of range")
+    cys = ask(cy, "C3", "IndexError: string index out of range")
+    for length in [90s, 390s] {
+      visit = ida.post("/visits", "")
+      wait(length)
+      _ = finish(ida, visit)
+    }
+
+    _ = answer(bo, bos, unstuck: true)
+    _ = cy.post("/tickets/{cys.text_at("id")}/withdraw", "")
+    _ = ask(cy, "C3", "IndexError: tuple index out of range")
+    _ = ida.post("/labs/{lab}/close", "")
+    next_lab = open_lab(ida)
+    _ = ask(ann, "A1", "KeyError: 'ann'")
+
+    report = ida.get("/labs/{lab}/report")
+    expect report.int_at("visits") == 2 and report.int_at("minutes") == 9
+    expect report.int_at("problems.size") == 2
+    expect report.json_at("problems.0")
+      == `{"exercise":"3","problem":"IndexError: list index out of range","minutes":7,`
+        + `"students":2,"unstuck":1,"withdrawn":1,"still_open":1}`
+    expect report.json_at("problems.1")
+      == `{"exercise":"3","problem":"KeyError: _","minutes":2,`
+        + `"students":1,"unstuck":0,"withdrawn":0,"still_open":1}`
+
+    expect ida.get("/labs/{next_lab}/report").int_at("problems.0.minutes") == 0
+    expect ida.get("/labs/unknown/report").status() == 404
+    expect assistant("tom").get("/labs/{lab}/report").status() == 403
+  })
+}
+
 // ## Every route
 
 // A customer is one student. The tests below find each route by themselves.

@@ -3,6 +3,7 @@ import error
 import server/saved_state { Tx }
 import server/store
 import ./access { assistant_role, instructor_role }
+import ./problem { Problem }
 import ./ticket { Status, Ticket, TicketKey }
 
 pub type Title = Text
@@ -46,6 +47,8 @@ pub type State {
   pub open_lab: Text? = none,  // the id of the lab that's running
   pub tickets: store.Table<TicketKey, Ticket, store.InMemory, TicketIndexes> = store.Table(),
   pub visits: store.Table<VisitKey, Visit, store.InMemory, VisitIndexes> = store.Table(),
+  // The lines of each lab's report, by lab and id. Each is the first problem that was filed there.
+  pub topics: store.Table<(Text, Text), Problem> = store.Table(),
 }
 
 pub State is store.Tables
@@ -62,6 +65,18 @@ pub fn State.ticket(self, key: TicketKey) -> Ticket {
   @tickets.get(key) else panic("a ticket is never removed")
 }
 
+// Returns the id of the oldest topic that matches, and adds one if none does. Taking the closest
+// could part two identical errors, if a closer topic was added between them.
+pub fn State.file_under_topic(edit self, edit tx: Tx, lab: Str, problem: Problem) -> Text {
+  for row in @topics.all().under(lab) {
+    if row.value().matches(problem) { return row.key().1 }
+  }
+
+  id = tx.new_id()
+  @topics.insert((lab, id), problem)
+  id
+}
+
 const most_tickets_per_student = 100
 const most_tickets_per_lab = 5_000
 
@@ -70,7 +85,7 @@ pub State is saved_state.Stored {
 
   fn rules(before: State, after: State, edit tx: Tx) {
     // A new table won't compile until it's listed here.
-    State { labs, open_lab, tickets, visits } = after
+    State { labs, open_lab, tickets, visits, topics: _ } = after
 
     labs_are_unchanged =
       open_lab == before.open_lab and labs.all_changes(before.labs, (_, _, _) => false)

@@ -1,8 +1,6 @@
 // These tests break each rule in `State.rules` on purpose. The routes never do, so nothing else
 // would notice if a rule were weakened or removed.
 
-import ./problem { Problem }
-
 // Returns the name or the message of the rule that an edit breaks, or none if it's allowed.
 fn broken_by(before: State, user_id: Str, role: Int, make_edit: fn(edit State)) -> Text? {
   var after = copy before, tx = saved_state.fake_tx(user_id, Moment.epoch(), role: role)
@@ -29,6 +27,7 @@ fn new_ticket(is_private: Bool = false) -> Ticket {
     exercise: "3",
     error_text: "KeyError",
     problem: Problem("3", "KeyError"),
+    topic: "1",
     is_private,
     asked_at: Moment.epoch(),
   }

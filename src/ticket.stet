@@ -24,6 +24,7 @@ pub data Ticket {
   exercise: Label,
   error_text: ErrorText,
   problem: Problem,
+  topic: Text,  // the id of its line in the lab's report
   is_private: Bool,
   asked_at: Moment,
   status: Status = :waiting,

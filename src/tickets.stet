@@ -69,6 +69,7 @@ fn ask(caller: Student, request: Request, new: NewTicket) -> Response {
       exercise: new.exercise,
       error_text: new.error,
       problem,
+      topic: state.file_under_topic(edit tx, lab, problem),
       is_private: new.private,
       asked_at: tx.now,
     }

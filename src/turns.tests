@@ -12,6 +12,7 @@ fn student(
     exercise: "3",
     error_text,
     problem: Problem("3", error_text),
+    topic: "1",
     is_private,
     asked_at: Moment.epoch() + 1m * asked_minute,
   }
