@@ -1,9 +1,11 @@
 // These tests run the real server on a simulated network, disk and clock.
+import random
 import tasks
 import server/access_test { Customer }
 import server/request_search
-import server/scenarios { anonymous, kill, start, wait }
+import server/scenarios { Reply, anonymous, kill, start, wait }
 import server/two_worlds
+import ./model { Model, student_count }
 import ./scene {
   answer, ask, assistant, finish, instructor, log_in, open_lab, seats, server_settings, sign_up,
 }
@@ -318,6 +320,103 @@ test "the report ranks a lab's problems by their minutes, and outlasts the lab" 
     expect ida.get("/labs/{next_lab}/report").int_at("problems.0.minutes") == 0
     expect ida.get("/labs/unknown/report").status() == 404
     expect assistant("tom").get("/labs/{lab}/report").status() == 403
+  })
+}
+
+// ## A whole lab
+
+// The first mistake is the commonest, so that groups fill up.
+fn pick_mistake(edit rng: random.Rng) -> (Int, Text) {
+  (name, line) = (["total", "n", "myList"][rng.below(3)], rng.below(200))
+  match rng.below(8) {
+    0 => (1, "{name}.java:{line}: error: ';' expected")
+    1 => (2, "{name}.java:{line}: error: variable {name} might not have been initialized")
+    else => (0, "File \"{name}.py\", line {line}\nNameError: name '{name}' is not defined")
+  }
+}
+
+fn seats_of(students: [Int]) -> Text { students.map(student => "S{student}").join(" ") }
+
+data VisitUnderWay { reply: Reply, group: List<Int>, started_minute: Int }
+
+test "a busy lab goes as the plain model says" (seed: u64) {
+  set_time_limit(120s)
+  with_server(() => {
+    ida = instructor()
+    lab = open_lab(ida)
+    helpers = [assistant("tom"), assistant("uma")]
+    students = List.filled_by(student_count, at => sign_up("student{at}"))
+    var rng = random.new(seed), expected = Model {}, minute = 0
+    var tickets = Map<Int, Reply>(), under_way = Map<Int, VisitUnderWay>()
+
+    // It opens with a rush of tickets.
+    for step in 0..90 {
+      (who, helper) = (rng.below(student_count), rng.below(helpers.size))
+      match if step < 20 { 0 } else { rng.below(10) } {
+        0..=1 => {
+          (mistake, error_text) = pick_mistake(edit rng)
+          private = rng.below(6) == 0
+          reply = ask(students[who], "S{who}", error_text, private)
+          expect reply.status() == if expected.ask(who, mistake, private) { 201 } else { 409 }
+          if reply.status() == 201 { tickets[who] = reply }
+        }
+        2..=5 => {
+          unstuck = rng.below(3) == 0
+          reply = answer(students[who], tickets.get(who) else continue, unstuck)
+          expect reply.status() == if expected.answer(who, unstuck) { 200 } else { 409 }
+        }
+        6 => {
+          id = (tickets.get(who) else continue).text_at("id")
+          reply = students[who].post("/tickets/{id}/withdraw", "")
+          expect reply.status() == if expected.withdraw(who) { 200 } else { 409 }
+        }
+        else => if under_way.swap_remove(helper) is some(visit) {
+          pause = rng.below(9)
+          minute += pause
+          wait(1m * pause + 1ms)
+          length = minute - visit.started_minute + 1  // The last minute has just begun.
+          expected.finish_visit(visit.group, length)
+          expect finish(helpers[helper], visit.reply).int_at("minutes") == length
+        } else {
+          (reply, group) = (helpers[helper].post("/visits", ""), expected.start_visit())
+          expect reply.status() == if group.is_empty() { 204 } else { 201 }
+          if group.is_empty() { continue }
+          expect seats(reply, "tickets") == seats_of(group)
+          under_way[helper] = VisitUnderWay { reply, group, started_minute: minute }
+        }
+      }
+
+      queue = ida.get("/queue")
+      expect seats(queue, "queue") == seats_of(expected.queue())
+      for at, student in expected.queue() {
+        expect queue.int_at("queue.{at}.minutes_had") == expected.minutes_by_student[student]
+      }
+    }
+
+    report = ida.get("/labs/{lab}/report")
+    minutes =
+      List.filled_by(report.int_at("problems.size"), at => report.int_at("problems.{at}.minutes"))
+    expect minutes == expected.minutes_by_mistake.values().sorted().reversed()
+    expect minutes.sum() == report.int_at("minutes")
+  })
+}
+
+// Inside `simulate`, each write and sync in turn meets a crash, a power loss or a full disk.
+test "whatever fails, a visit's minutes are charged once, to all of its students" {
+  set_time_limit(120s)
+  with_lab(() => {
+    (tom, students) = (assistant("tom"), [sign_up("ann"), sign_up("bo")])
+    for student in students { _ = ask(student, "A1") }
+    visit = tom.post("/visits", "")
+    wait(10m)
+    retrying = tom.with_header("idempotency-key", "finish")
+    first_try = simulate(() => finish(retrying, visit, "?minutes=5"))
+
+    charged = students.map(student => student.get("/tickets").int_at("tickets.0.minutes"))
+    expect charged == [3, 2] or (charged == [0, 0] and first_try.end is not :status(200))
+
+    expect finish(retrying, visit, "?minutes=5").status() == 200
+    expect students.map(student => student.get("/tickets").int_at("tickets.0.minutes")) == [3, 2]
   })
 }
 
