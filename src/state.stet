@@ -48,7 +48,7 @@ pub type State {
   pub tickets: store.Table<TicketKey, Ticket, store.InMemory, TicketIndexes> = store.Table(),
   pub visits: store.Table<VisitKey, Visit, store.InMemory, VisitIndexes> = store.Table(),
   // The lines of each lab's report, by lab and id. Each is the first problem that was filed there.
-  pub topics: store.Table<(Text, Text), Problem> = store.Table(),
+  pub topics: store.Table<(Text, Text), Frozen<Problem>> = store.Table(),
 }
 
 pub State is store.Tables
@@ -67,7 +67,7 @@ pub fn State.ticket(self, key: TicketKey) -> Ticket {
 
 // Returns the id of the oldest topic that matches, and adds one if none does. Taking the closest
 // could part two identical errors, if a closer topic was added between them.
-pub fn State.file_under_topic(edit self, edit tx: Tx, lab: Str, problem: Problem) -> Text {
+pub fn State.file_under_topic(edit self, edit tx: Tx, lab: Str, problem: Frozen<Problem>) -> Text {
   for row in @topics.all().under(lab) {
     if row.value().matches(problem) { return row.key().1 }
   }

@@ -25,8 +25,8 @@ fn new_ticket(is_private: Bool = false) -> Ticket {
   Ticket {
     seat: "A1",
     exercise: "3",
-    error_text: "KeyError",
-    problem: Problem("3", "KeyError"),
+    error_text: Frozen.of("KeyError"),
+    problem: Frozen.of(Problem("3", "KeyError")),
     topic: "1",
     is_private,
     asked_at: Moment.epoch(),

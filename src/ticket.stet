@@ -19,11 +19,12 @@ pub table Status | is_open: Bool {
 // The ids of the lab, the student and the ticket.
 pub type TicketKey = (Text, Text, Text)
 
+// Choosing a group copies every waiting ticket, so the two large fields are shared.
 pub data Ticket {
   seat: Label,
   exercise: Label,
-  error_text: ErrorText,
-  problem: Problem,
+  error_text: Frozen<ErrorText>,
+  problem: Frozen<Problem>,
   topic: Text,  // the id of its line in the lab's report
   is_private: Bool,
   asked_at: Moment,

@@ -33,7 +33,7 @@ pub fn view(id: Str, ticket: Ticket) -> TicketView {
     id,
     seat: ticket.seat,
     exercise: ticket.exercise,
-    error: ticket.error_text,
+    error: ticket.error_text.value,
     problem: ticket.problem.gist.text,
     private: ticket.is_private,
     waiting_since: ticket.asked_at,
@@ -56,7 +56,7 @@ fn list(caller: Student, request: Request) -> TicketList {
 data NewTicket is Json { seat: Label, exercise: Label, error: ErrorText, private: Bool = false }
 
 fn ask(caller: Student, request: Request, new: NewTicket) -> Response {
-  problem = Problem(new.exercise, new.error)
+  problem = Frozen.of(Problem(new.exercise, new.error))
   database.write(request, caller, (state, tx) => {
     lab = state.require_open_lab()
     if state.tickets.find(it => it.open, (lab, tx.user_id)) is not none {
@@ -67,7 +67,7 @@ fn ask(caller: Student, request: Request, new: NewTicket) -> Response {
     ticket = Ticket {
       seat: new.seat,
       exercise: new.exercise,
-      error_text: new.error,
+      error_text: Frozen.of(new.error),
       problem,
       topic: state.file_under_topic(edit tx, lab, problem),
       is_private: new.private,

@@ -10,8 +10,8 @@ fn student(
   ticket = Ticket {
     seat: "A1",
     exercise: "3",
-    error_text,
-    problem: Problem("3", error_text),
+    error_text: Frozen.of(error_text),
+    problem: Frozen.of(Problem("3", error_text)),
     topic: "1",
     is_private,
     asked_at: Moment.epoch() + 1m * asked_minute,
