@@ -1,6 +1,6 @@
-// Checks the built server for what a simulation can't show: real sockets and files, and its speed
-// at the largest sizes. It runs in an empty folder, with the program's path in PROGRAM, a free port
-// in PORT, and its address in URL.
+// Runs a class through the built server, on real sockets and files, with the longest error texts.
+// slow/full_lab.py has the largest lab. This runs in an empty folder, with the program's path in
+// PROGRAM, a free port in PORT, and its address in URL.
 import exec
 import json { Json }
 import settings
@@ -8,26 +8,70 @@ import web
 
 data Login is Json { name: Text, password: Text }
 data Joined is Json { token: Text }
+data NewTicket is Json { seat: Text, exercise: Text, error: Text }
+data Row is Json { id: Text }
+data Visit is Json { id: Text, tickets: List<Row> }
+data Line is Json { problem: Text, minutes: Int, students: Int }
+data Report is Json { problems: List<Line> }
+
+const class_size = 60
+const longest_error = 10_000
 
 // Starts the server, and waits until it says that it's ready.
 fn start() -> exec.Child {
   program = settings.program("PROGRAM") else panic("PROGRAM isn't set")
-  options = exec.Start { output: :pipe, error: :inherit, overrides: exec.any_environment() }
+  options = exec.Start {
+    output: :pipe,
+    error: :inherit,
+    overrides: exec.any_environment(),
+    settings: [
+      exec.EnvVar { name: "INSTRUCTOR_NAME", value: "ida" },
+      exec.EnvVar { name: "INSTRUCTOR_PASSWORD", value: "ida password" },
+    ],
+  }
+
   :started(server) = exec.start(program, options) else panic("the server didn't start")
   if Exec.stream(server, :output)?.next() is none { panic("the server didn't start") }
   server
 }
 
-fn main() {
+fn signed_in(name: Str, is_new: Bool) -> web.Client {
   url = settings.url("URL") else panic("URL isn't set")
-  var api = web.Client { site: web.site(url) }, server = start()
-  login = json.encode(Login { name: "ann", password: "a long password" })
-  _ = api.post_json<Joined>("/join", login)
+  var api = web.Client { site: web.site(url) }
+  login = json.encode(Login { name, password: "{name} password" })
+  joined = api.post_json<Joined>(if is_new { "/join" } else { "/login" }, login)
+  api.auth = web.bearer_from_secret(copy joined.token, url)
+  api
+}
 
-  // The account is really on the disk.
+fn long_traceback(student: Int) -> Text {
+  frames = "  File \"s{student}.py\", line {student}, in walk\n    walk(n)\n".repeat(300)
+  "{frames}RecursionError: maximum recursion depth exceeded".last_bytes(longest_error)
+}
+
+fn main() {
+  var server = start()
+  ida = signed_in("ida", is_new: false)
+  lab = ida.post_json<Row>("/labs", json.object().put("title", "Recursion").finish()).id
+  for student in 0..class_size {
+    ticket = NewTicket { seat: "S{student}", exercise: "7", error: long_traceback(student) }
+    _ = signed_in("student{student}", is_new: true).post_json<Row>("/tickets", json.encode(ticket))
+  }
+
+  // The queue is really on the disk.
   _ = exec.stop(server, :kill, 0s)
   server = start()
-  _ = api.post_json<Joined>("/login", login)
+  for _ in 0..class_size / 6 {
+    visit = json.decode<Visit>(ida.post("/visits", :empty).body)
+    if visit.tickets.size != 6 { panic("a group isn't full") }
+    _ = ida.post("/visits/{visit.id}/finish?minutes=1", :empty)
+  }
+
+  problem = "RecursionError: maximum recursion depth exceeded"
+  expected = Line { problem, minutes: class_size / 6, students: class_size }
+  if ida.get_json<Report>("/labs/{lab}/report").problems != [expected] {
+    panic("the report is wrong")
+  }
 
   if exec.stop(server, :term, 10s) is not :exited(0) { panic("the server didn't stop cleanly") }
 }

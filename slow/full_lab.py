@@ -1,0 +1,79 @@
+#!/usr/bin/env python3
+"""Fills a lab with 5,000 waiting tickets of the largest size, no two alike, and works on it.
+
+It takes about two minutes. Usage: slow/full_lab.py PROGRAM [PORT]
+"""
+import http.client
+import json
+import os
+import random
+import subprocess
+import sys
+import tempfile
+import time
+from concurrent.futures import ThreadPoolExecutor
+
+PROGRAM = sys.argv[1]
+PORT = sys.argv[2] if len(sys.argv) > 2 else "8095"
+TICKETS = 5000
+
+
+def call(method, path, status, token=None, body=None, source="127.0.0.1"):
+    connection = http.client.HTTPConnection("127.0.0.1", int(PORT), 60, (source, 0))
+    headers = {"content-type": "application/json"}
+    if token:
+        headers["authorization"] = f"Bearer {token}"
+    connection.request(method, path, json.dumps(body).encode() if body else b"", headers)
+    response = connection.getresponse()
+    reply = response.read()
+    connection.close()
+    assert response.status == status, (method, path, response.status, reply[:300])
+    return json.loads(reply)
+
+
+def timed(method, path, status, token):
+    started = time.monotonic()
+    reply = call(method, path, status, token)
+    print(f"{method} {path}: {time.monotonic() - started:.2f} s")
+    return reply
+
+
+def join_and_ask(number, status=201):
+    # One address may only sign up 600 students an hour.
+    login = {"name": f"student{number}", "password": "a long password"}
+    token = call("POST", "/join", 200, body=login, source=f"127.0.0.{2 + number % 20}")["token"]
+    # These are 123 of the longest words that are kept, in letters of two bytes.
+    letters = random.Random(number)
+    error = " ".join("".join(letters.choices("абвгдежзик", k=40)) for _ in range(123))
+    call("POST", "/tickets", status, token, {"seat": "A1", "exercise": "1", "error": error})
+
+
+def work_on_full_lab():
+    ida = call("POST", "/login", 200, body={"name": "ida", "password": "ida password"})["token"]
+    lab = call("POST", "/labs", 201, ida, {"title": "Full"})["id"]
+    with ThreadPoolExecutor(4) as pool:
+        list(pool.map(join_and_ask, range(TICKETS)))
+    join_and_ask(TICKETS, status=409)
+
+    assert len(timed("GET", "/queue", 200, ida)["queue"]) == TICKETS
+    visit = timed("POST", "/visits", 201, ida)["id"]
+    timed("POST", f"/visits/{visit}/finish", 200, ida)
+    assert len(timed("GET", f"/labs/{lab}/report", 200, ida)["problems"]) == TICKETS
+
+
+with tempfile.TemporaryDirectory() as folder:
+    settings = {
+        "DATA": os.path.join(folder, "data"),
+        "PORT": PORT,
+        "INSTRUCTOR_NAME": "ida",
+        "INSTRUCTOR_PASSWORD": "ida password",
+    }
+    server = subprocess.Popen(
+        [PROGRAM], env=os.environ | settings, stdout=subprocess.PIPE, stderr=subprocess.DEVNULL
+    )
+    try:
+        assert server.stdout.readline(), "the server didn't start"
+        work_on_full_lab()
+    finally:
+        server.terminate()
+        server.wait()
