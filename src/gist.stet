@@ -77,13 +77,17 @@ fn without_suggestion(message: [Token]) -> List<Token> {
   copy message
 }
 
-// Java and JavaScript don't quote names, so a plain one is known only by the words around it.
+// Java, JavaScript and Go don't quote names, so a plain one is known only by the words around it.
 fn without_bare_names(message: [Token]) -> List<Token> {
   List.filled_by(message.size, at => {
     rest = message[at + 1..]
     is_name = (at > 0 and is_word(message[at - 1], ["variable", "method", "class", "constructor"]))
       or starts_with(rest, ["is", "not", "defined"])
       or starts_with(rest, ["is", "not", "a"])
+      or (rest.is_empty()
+        and at >= 2
+        and message[at - 1] is :mark(':')
+        and not is_label(message[at - 2..]))
     if is_name and message[at] is :word(_) { Token.name } else { message[at] }
   })
 }

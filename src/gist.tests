@@ -55,8 +55,11 @@ expect stripped("Ex.cs(4,9): error CS1002: ; expected") == "error _:; expected"
 expect stripped("  File \"a.py\", line 2\n    while busy:\nKeyboardInterrupt")
   == "KeyboardInterrupt"
 
+expect stripped("OverflowError: overflow") == "OverflowError: overflow"
+
 // These have no label.
 expect stripped("./main.go:5:2: missing return") == "missing return"
+expect stripped("./main.go:2:14: undefined: total") == "undefined: _"
 expect stripped("Segmentation fault (core dumped)") == "Segmentation fault (core dumped)"
 expect stripped("my loop prints 11\nand not 10") == "my loop prints _ and not _"
 expect stripped("8Interrupt") == ""

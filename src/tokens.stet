@@ -51,7 +51,8 @@ fn quoted_size(chars: [Char]) -> Int? {
 
 // Quoted punctuation is kept, since a missing ';' and a missing ')' are different mistakes.
 fn quoted_token(inside: [Char]) -> Token {
-  is_operator = 1 <= inside.size <= longest_operator and not inside.any(char => is_word_char(char))
+  is_operator = 1 <= inside.size <= longest_operator
+    and not inside.any(char => is_word_char(char) or char.is_space())
   if is_operator { :word("'{text_of(inside)}'") } else { :name }
 }
 

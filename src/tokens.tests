@@ -14,7 +14,8 @@ test "what looks like code, a path or a number is a name" {
 }
 
 test "what's quoted is a name" {
-  expect split(each("'total'", `"two words"`, "‘total’", "“total”", "`total'", "''")) == [:name]
+  expect split(each("'total'", `"two words"`, "‘total’", "“total”", "`total'", "''", "' '"))
+    == [:name]
 }
 
 expect split("a".repeat(41)) == [:name]
