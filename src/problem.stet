@@ -20,6 +20,9 @@ pub fn Problem.matches(self, other: Problem) -> Bool {
     any word in @gist.words { other.gist.words.has(word) }
   }
 
+  // The same mistake always matches.
+  claim if identical(self, other) and not @gist.words.is_empty() { result }
+
   if @exercise != other.exercise { return false }
   in_both = @gist.words.count(word => other.gist.words.has(word))
   in_either = @gist.words.size + other.gist.words.size - in_both

@@ -4,6 +4,7 @@ import server/http { Request }
 import server/verbs { Verbs }
 import ./access { Assistant }
 import ./state { database, State }
+import ./ticket { TicketKey }
 import ./turns { Waiting }
 
 pub fn add_routes(edit router: http.Router<Text>) { router.read("GET /queue", show) }
@@ -17,12 +18,26 @@ pub fn waiting_in(state: State, lab: Str) -> List<Waiting> {
       and identical(ticket, one.ticket)
   }
 
+  // Nobody who is waiting is overlooked.
+  claim every key: TicketKey {
+    if key.0 == lab and state.tickets.row(key)?.status == :waiting {
+      any one in result { one.key == key }
+    }
+  }
+
+  keys = state.tickets.keys_in(:under(lab))
   var waiting = List<Waiting>()
-  for row in state.tickets.all().under(lab) {
-    ticket = row.value()
-    if ticket.status is not :waiting { continue }
-    key = row.key()
-    waiting.push(Waiting { key, ticket, minutes_had: minutes_had(state, lab, key.1) })
+  for done, key in keys {
+    invariant every at in 0..done {
+      if state.tickets.row(keys[at])?.status == :waiting {
+        any one in waiting { one.key == keys[at] }
+      }
+    }
+
+    ticket = state.ticket(key)
+    if ticket.status is :waiting {
+      waiting.push(Waiting { key, ticket, minutes_had: minutes_had(state, lab, key.1) })
+    }
   }
 
   waiting
