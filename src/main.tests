@@ -41,6 +41,10 @@ test "a lab closes once, and then another can open" {
   with_server(() => {
     ida = instructor()
     first = open_lab(ida)
+    for other in [sign_up("ann"), assistant("tom")] {
+      expect other.post("/labs/{first}/close", "").status() == 403
+    }
+
     expect ida.post("/labs/{first}/close", "").status() == 200
     second = open_lab(ida, "Week 2")
     expect ida.post("/labs/{first}/close", "").text_at("error") == "lab_closed"
@@ -52,7 +56,17 @@ test "a lab closes once, and then another can open" {
   })
 }
 
-// ## Assistants
+// ## Accounts
+
+test "logging out ends that session alone" {
+  with_lab(() => {
+    (at_home, in_lab) = (sign_up("ann"), log_in("ann"))
+    _ = ask(in_lab, "A1")
+    expect in_lab.post("/logout", "").status() == 204
+    expect in_lab.get("/tickets").status() == 401
+    expect at_home.get("/tickets").int_at("tickets.size") == 1
+  })
+}
 
 test "only an instructor appoints an assistant, who doesn't become an instructor" {
   with_server(() => {
@@ -424,24 +438,28 @@ test "whatever fails, a visit's minutes are charged once, to all of its students
 
 // A customer is one student. The tests below find each route by themselves.
 fn set_up_student(name: Str) -> Customer {
-  (student, spare) = (sign_up(name), log_in(name))
+  student = sign_up(name)
   _ = student.post("/tickets/{ask(student, name).text_at("id")}/withdraw", "")
   ticket = ask(student, name, "{name} is stuck")
   helper = assistant("{name}-helper")
   _ = finish(helper, helper.post("/visits", ""))
-  _ = answer(student, ticket, unstuck: false)
+  _ = answer(student, ticket, unstuck: true)
   Customer {
     people: [student],
     staff: [instructor(), helper],
     staff_only: ["/labs/*", "/assistants/*", "/queue", "/visits/*"],
     refused: [(helper, "/labs/*"), (helper, "/assistants/*")],
-    leavers: [(spare, spare.new_request("POST", "/logout", ""))],
   }
 }
 
 test "each route keeps students apart" {
   set_time_limit(5m)
-  access_test.run(with_lab, set_up_student)
+
+  // These work only once, so the search can't repeat them. The scenes above test who may use them.
+  access_test.run(with_lab, set_up_student, [
+    :untested("POST /tickets"),
+    :untested("POST /labs/:id/close"),
+  ])
 }
 
 test "no sequence of requests breaks a rule" (seed: request_search.Seed) {
