@@ -19,3 +19,17 @@ SPEC.md leaves these open. Each has the answer that the program follows until th
 5. The minutes that a group's members are charged add up exactly to the visit's length.
 6. I have one place in the queue at most, and two assistants are never sent to me at once.
 7. No other student can see my ticket, answer for me or take me out of the queue.
+
+## Other rules
+- Only the first error in a text is compared, or the first warning if it has no error. A text with neither is compared whole. In each case, just its first 100 words and marks count.
+- Quoted text, numbers, paths and words that look like code are stripped. Quoted punctuation such as `';'` is kept. A plain name without quotes is only recognized in the usual phrases of Java, JavaScript and Go.
+- Two problems match if at least 70% of their remaining words are shared. An error with no words left matches nothing. Case is ignored, in the exercise too.
+- A group's members each match its first student, and needn't match each other.
+- A visit's length is rounded up to whole minutes, and is at least 1. Whoever finishes it may give a shorter length, down to 0, but not a longer one.
+- Minutes that don't divide evenly go to the members who had the least help when the visit began.
+- A student's minutes count across all of their tickets in the lab. A new ticket starts a new waiting time.
+- After a visit, a student is out of the queue, and can't open another ticket, until they answer or withdraw. They can do neither during the visit.
+- An instructor may finish anyone's visit, and a lab can't close while one is under way. Its open tickets end with it, and can't be answered afterward.
+- The report files each ticket under the oldest problem of that lab which it matches. It counts private tickets too, and names no student.
+- A seat or an exercise has up to 60 characters, a lab's title 100, and an error text 10,000 bytes. A lab takes 100 tickets from a student, and 5,000 in all.
+- Accounts and past labs are kept for good.
