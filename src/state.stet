@@ -99,8 +99,22 @@ pub State is saved_state.Stored {
     proved require kept_in_open_lab
 
     as_asked = tickets.all_changes(before.tickets, (_, was, now) => stays_as_asked(was, now))
-    kept_as_asked = tx.keeps_rule("a ticket keeps its waiting time and its privacy", as_asked)
+    kept_as_asked = tx.keeps_rule("only a ticket's status and minutes change", as_asked)
     proved require kept_as_asked
+
+    starts_afresh = tickets.all_changes(before.tickets, (_, was, now) => {
+      was is not none or (now?.status == :waiting and now?.asked_at == tx.now and now?.minutes == 0)
+    })
+
+    kept_starts_afresh = tx.keeps_rule("a new ticket starts to wait now", starts_afresh)
+    proved require kept_starts_afresh
+
+    in_steps = tickets.all_changes(before.tickets, (_, was, now) => {
+      was is none or (was is some(from) and now is some(to) and may_become(from.status, to.status))
+    })
+
+    kept_in_steps = tx.keeps_rule("a ticket's status moves one step at a time", in_steps)
+    proved require kept_in_steps
 
     by_its_student = tickets.all_changes(before.tickets, ((_, student, _), was, now) => {
       student == tx.user_id or is_step_of_visit(was?.status, now?.status)
@@ -145,9 +159,19 @@ pub State is saved_state.Stored {
   }
 }
 
+// This names the fields that may change, so a field that's added later is fixed too.
 fn stays_as_asked(old_ticket: Ticket?, new_ticket: Ticket?) -> Bool {
   was = old_ticket else return true
-  new_ticket is some(now) and now.asked_at == was.asked_at and now.is_private == was.is_private
+  new_ticket is some(now) and now == Ticket { ..was, status: now.status, minutes: now.minutes }
+}
+
+// Nothing follows `unstuck` or `withdrawn`, so an old waiting time can't be used again. This checks
+// the routes, so it doesn't share `status_after` with them.
+table may_become(was: Status, now: Status) -> Bool {
+  :waiting      | :being_helped or :withdrawn        => true
+  :being_helped | :visited                           => true
+  :visited      | :waiting or :unstuck or :withdrawn => true
+  _             | _                                  => was == now
 }
 
 // The changes to a ticket that an assistant makes. The rest are for its student.

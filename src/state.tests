@@ -57,14 +57,49 @@ test "a closed lab's tickets don't change" {
   expect broken_by(closed, "ann", 0, withdraw_ann) == "a closed lab's tickets don't change"
 }
 
-test "a ticket keeps its waiting time and its privacy" {
-  broken = broken_by(monday(), "pia", 0, state => match each(0..3) {
+test "only a ticket's status and minutes change" {
+  broken = broken_by(monday(), "pia", 0, state => match each(0..8) {
     0 => edit_ticket(edit state, "pia", ticket => ticket.asked_at += 1s)
     1 => edit_ticket(edit state, "pia", ticket => ticket.is_private = false)
+    2 => edit_ticket(edit state, "pia", ticket => ticket.seat = "B2")
+    3 => edit_ticket(edit state, "pia", ticket => ticket.exercise = "4")
+    4 => edit_ticket(edit state, "pia", ticket => ticket.error_text = Frozen.of("EOFError"))
+    5 => edit_ticket(edit state, "pia", ticket => ticket.problem = Frozen.of(Problem("3", "EOF")))
+    6 => edit_ticket(edit state, "pia", ticket => ticket.topic = "2")
     else => state.tickets.remove(key_of("pia"))
   })
 
-  expect broken == "a ticket keeps its waiting time and its privacy"
+  expect broken == "only a ticket's status and minutes change"
+}
+
+fn broken_by_asking(ticket: Ticket) -> Text? {
+  broken_by(monday(), "cy", 0, state => state.tickets.put(key_of("cy"), ticket))
+}
+
+test "a new ticket starts to wait now" {
+  rule = "a new ticket starts to wait now"
+  expect broken_by_asking(new_ticket()) is none
+  expect broken_by_asking(Ticket { ..new_ticket(), asked_at: Moment.epoch() - 1s }) == rule
+  expect broken_by_asking(Ticket { ..new_ticket(), status: :visited }) == rule
+  expect broken_by_asking(Ticket { ..new_ticket(), minutes: 1 }) == rule
+}
+
+test "a student can withdraw or answer, and make no other change of status" {
+  (was, now) = (each(Status.all), each(Status.all))
+  var before = monday()
+  edit_ticket(edit before, "ann", ticket => ticket.status = was)
+  broken = broken_by(before, "ann", 0, state => {
+    edit_ticket(edit state, "ann", ticket => ticket.status = now)
+  })
+
+  match (was, now) {
+    (:waiting, :withdrawn) | (:visited, :waiting | :unstuck | :withdrawn) => expect broken is none
+    (:waiting, :being_helped) | (:being_helped, :visited) => {
+      expect broken == "a student is being helped just while their visit lasts"
+    }
+    _ if was == now => expect broken is none
+    else => expect broken == "a ticket's status moves one step at a time"
+  }
 }
 
 test "only its student speaks for a ticket" {
