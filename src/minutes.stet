@@ -20,6 +20,10 @@ pub fn divide(minutes: Size, members: Size) -> List<Size> {
     every other in result { one <= other + 1 }
   }
 
+  claim every at, share in result {
+    share == minutes / members + if at < minutes % members { 1 } else { 0 }
+  }
+
   (each_gets, odd_minutes) = (minutes / members, minutes % members)
   var shares = List<Size>()
   for at in 0..members {

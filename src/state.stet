@@ -154,6 +154,25 @@ pub State is saved_state.Stored {
       tx.keeps_rule("students are charged just what visits took", minutes_add_up)
     proved require kept_minutes_add_up
 
+    only_finishes = visits.all_changes(before.visits, (_, was, now) => starts_or_finishes(was, now))
+    kept_only_finishes = tx.keeps_rule("a visit only changes by finishing, once", only_finishes)
+    proved require kept_only_finishes
+
+    in_shares = visits.all_changes(before.visits, (_, _, now) => {
+      visit = now else return true
+      charges_shares(before, after, visit.tickets, visit.minutes else return true)
+    })
+
+    kept_in_shares = tx.keeps_rule("a visit charges each of its students their share", in_shares)
+    proved require kept_in_shares
+
+    by_own_visit = tickets.all_changes(before.tickets, (key, was, now) => {
+      not is_charged_or_released(was, now) or is_in_finished_visit(before, after, key)
+    })
+
+    kept_by_own_visit = tx.keeps_rule("only its own visit charges a ticket", by_own_visit)
+    proved require kept_by_own_visit
+
     guard_visits(before, after, edit tx)
     guard_quotas(after, edit tx)
   }
@@ -177,6 +196,51 @@ table may_become(was: Status, now: Status) -> Bool {
 // The changes to a ticket that an assistant makes. The rest are for its student.
 fn is_step_of_visit(was: Status?, now: Status?) -> Bool {
   (was, now) is (some(:waiting), some(:being_helped)) | (some(:being_helped), some(:visited))
+}
+
+fn starts_or_finishes(old_visit: Visit?, new_visit: Visit?) -> Bool {
+  now = new_visit else return false
+  was = old_visit else return now.is_under_way() and not now.tickets.is_empty()
+  was.is_under_way() and now == Visit { ..was, minutes: now.minutes }
+}
+
+fn charges_shares(before: State, after: State, keys: [TicketKey], length: Size) -> Bool {
+  claim result == every at, key in keys {
+    is_charged(before, after, key, share_of(length, keys.size, at))
+  }
+
+  for at, key in keys {
+    if not is_charged(before, after, key, share_of(length, keys.size, at)) { return false }
+  }
+
+  true
+}
+
+// This checks `minutes.divide`, so it doesn't call it.
+pub fn share_of(length: Size, members: Size, at: Size) -> Size {
+  require at < members
+
+  length / members + if at < length % members { 1 } else { 0 }
+}
+
+// Whether a ticket has been visited, and charged just this share.
+pub fn is_charged(before: State, after: State, key: TicketKey, share: Size) -> Bool {
+  was = before.tickets.get(key) else return false
+  now = after.tickets.get(key) else return false
+  was.status is :being_helped and now.status is :visited and now.minutes - was.minutes == share
+}
+
+fn is_charged_or_released(old_ticket: Ticket?, new_ticket: Ticket?) -> Bool {
+  was = old_ticket else return false
+  now = new_ticket else return false
+  now.minutes != was.minutes or (was.status is :being_helped and now.status is not :being_helped)
+}
+
+// Whether this change finishes a visit that the ticket is in.
+fn is_in_finished_visit(before: State, after: State, key: TicketKey) -> Bool {
+  not after.visits.all_changes(before.visits, (_, _, now) => {
+    not (now is some(visit) and not visit.is_under_way() and visit.tickets.has(key))
+  })
 }
 
 fn guard_visits(before: State, after: State, edit tx: Tx) {

@@ -94,9 +94,10 @@ test "a student can withdraw or answer, and make no other change of status" {
 
   match (was, now) {
     (:waiting, :withdrawn) | (:visited, :waiting | :unstuck | :withdrawn) => expect broken is none
-    (:waiting, :being_helped) | (:being_helped, :visited) => {
+    (:waiting, :being_helped) => {
       expect broken == "a student is being helped just while their visit lasts"
     }
+    (:being_helped, :visited) => expect broken == "only its own visit charges a ticket"
     _ if was == now => expect broken is none
     else => expect broken == "a ticket's status moves one step at a time"
   }
@@ -177,23 +178,75 @@ test "a student is being helped just while their visit lasts" {
   expect broken_by_visit(monday(), ["ann", "ann"]) == rule
 }
 
-// Finishes a visit of five minutes to Ann and Bo.
-fn broken_by_charging(anns_share: Size, bos_share: Size) -> Text? {
-  var before = monday()
-  start_visit(edit before, "tom", ["ann", "bo"])
-  broken_by(before, "tom", assistant_role, state => {
-    expect state.visits.update(("monday", "tom"), visit => visit.minutes = 5)
-    for (student, share) in [("ann", anns_share), ("bo", bos_share)] {
-      edit_ticket(edit state, student, ticket => {
-        ticket.status = :visited
-        ticket.minutes = share
-      })
-    }
-  })
+// Tom is with Ann and Bo, and Uma is with Pia.
+fn busy_monday() -> State {
+  var state = monday()
+  start_visit(edit state, "tom", ["ann", "bo"])
+  start_visit(edit state, "uma", ["pia"])
+  state
+}
+
+fn edit_visit(edit state: State, id: Str, change: fn(edit Visit)) {
+  expect state.visits.update(("monday", id), change)
+}
+
+// Finishes Tom's visit after five minutes, and charges these students.
+fn finish_toms_visit(edit state: State, shares: [(Str, Size)]) {
+  edit_visit(edit state, "tom", visit => visit.minutes = 5)
+  for (student, share) in shares {
+    edit_ticket(edit state, student, ticket => {
+      ticket.status = :visited
+      ticket.minutes += share
+    })
+  }
+}
+
+fn broken_by_charging(shares: [(Str, Size)]) -> Text? {
+  broken_by(busy_monday(), "tom", assistant_role, state => finish_toms_visit(edit state, shares))
 }
 
 test "students are charged just what visits took" {
-  expect broken_by_charging(3, 2) is none
-  expect broken_by_charging(2, 2) == "students are charged just what visits took"
-  expect broken_by_charging(3, 3) == "students are charged just what visits took"
+  rule = "students are charged just what visits took"
+  expect broken_by_charging([("ann", 3), ("bo", 2)]) is none
+  expect broken_by_charging([("ann", 2), ("bo", 2)]) == rule
+  expect broken_by_charging([("ann", 3), ("bo", 3)]) == rule
+}
+
+// In the tests below, the totals always agree.
+
+test "a visit charges each of its students their share" {
+  rule = "a visit charges each of its students their share"
+  expect broken_by_charging([("ann", 5), ("bo", 0)]) == rule
+  expect broken_by_charging([("ann", 2), ("bo", 3)]) == rule
+  expect broken_by_charging([("ann", 3), ("pia", 2)]) == rule
+}
+
+test "only its own visit charges a ticket" {
+  rule = "only its own visit charges a ticket"
+  var before = busy_monday()
+  add_old_tickets(edit before, "ann", 1)
+  edit_ticket(edit before, "ann", ticket => ticket.minutes = 4)
+  expect broken_by(before, "ann", 0, state => {
+    edit_ticket(edit state, "ann", ticket => ticket.minutes = 0)
+    expect state.tickets.update(("monday", "ann", "old 0"), ticket => ticket.minutes = 4)
+  }) == rule
+
+  // Pia is let go in the middle of Uma's visit.
+  expect broken_by_charging([("ann", 3), ("bo", 2), ("pia", 0)]) == rule
+}
+
+test "a visit only changes by finishing, once" {
+  var before = busy_monday()
+  finish_toms_visit(edit before, [("ann", 0), ("bo", 0)])
+  edit_visit(edit before, "tom", visit => visit.minutes = 0)
+  to_nobody = Visit { assistant: "vic", started_at: Moment.epoch(), tickets: [] }
+  broken = broken_by(before, "tom", assistant_role, state => match each(0..5) {
+    0 => edit_visit(edit state, "uma", visit => visit.assistant = "vic")
+    1 => edit_visit(edit state, "uma", visit => visit.started_at -= 1m)
+    2 => edit_visit(edit state, "tom", visit => visit.minutes = none)
+    3 => state.visits.put(("monday", "vic"), to_nobody)
+    else => state.visits.remove(("monday", "tom"))
+  })
+
+  expect broken == "a visit only changes by finishing, once"
 }

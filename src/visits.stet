@@ -6,7 +6,7 @@ import server/verbs { Verbs }
 import ./access { Assistant }
 import ./minutes
 import ./queue
-import ./state { database, State, Visit }
+import ./state { database, is_charged, State, Visit }
 import ./ticket { TicketKey }
 import ./tickets { TicketView }
 import ./turns
@@ -104,6 +104,11 @@ fn finish(by: Assistant, request: Request, id: Str, correction: Correction) -> R
 fn charge_students(edit state: State, lab: Str, keys: [TicketKey], length: Size) {
   shares = minutes.divide(length, keys.size)
   for at, key in keys {
+    invariant every done in 0..at { is_charged(old state, state, keys[done], shares[done]) }
+    invariant every other: TicketKey {
+      keys[..at].has(other) or identical(state.tickets.row(other), (old state).tickets.row(other))
+    }
+
     invariant state.tickets.sum_change(old state.tickets, ticket => ticket.minutes)
       == shares[..at].sum()
 
