@@ -228,6 +228,22 @@ test "a visit's minutes are divided among its students, once" {
   })
 }
 
+test "a visit's shares are its own, and the odd minute goes to whoever had the least help" {
+  with_lab(() => {
+    (tom, ann, bo) = (assistant("tom"), sign_up("ann"), sign_up("bo"))
+    anns = ask(ann, "A1")
+    _ = finish(tom, tom.post("/visits", ""))
+    _ = answer(ann, anns, unstuck: false)
+    _ = ask(bo, "B2")
+
+    visit = tom.post("/visits", "")
+    wait(4m + 30s)
+    finished = finish(tom, visit)
+    expect seats(finished, "tickets") == "B2 A1" and finished.json_at("shares") == "[3,2]"
+    expect [bo, ann].map(student => student.get("/tickets").int_at("tickets.0.minutes")) == [3, 3]
+  })
+}
+
 test "the instructor can finish a forgotten visit with its true length, and then close the lab" {
   with_server(() => {
     (ida, tom, uma) = (instructor(), assistant("tom"), assistant("uma"))

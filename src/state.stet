@@ -148,7 +148,7 @@ pub State is saved_state.Stored {
     kept_were_waiting = tx.keeps_rule("a visit takes its students out of the queue", were_waiting)
     proved require kept_were_waiting
 
-    minutes_add_up = tickets.total_change(before.tickets, ticket => ticket.minutes)
+    minutes_add_up = tickets.total_change(before.tickets, minutes_charged)
       == visits.total_change(before.visits, visit => visit.minutes else 0)
     kept_minutes_add_up =
       tx.keeps_rule("students are charged just what visits took", minutes_add_up)
@@ -197,6 +197,9 @@ table may_become(was: Status, now: Status) -> Bool {
 fn is_step_of_visit(was: Status?, now: Status?) -> Bool {
   (was, now) is (some(:waiting), some(:being_helped)) | (some(:being_helped), some(:visited))
 }
+
+// A proof about a total is much quicker if the rule and the route name the same function.
+pub fn minutes_charged(ticket: Ticket) -> Int { ticket.minutes }
 
 fn starts_or_finishes(old_visit: Visit?, new_visit: Visit?) -> Bool {
   now = new_visit else return false

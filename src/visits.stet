@@ -6,7 +6,7 @@ import server/verbs { Verbs }
 import ./access { Assistant }
 import ./minutes
 import ./queue
-import ./state { database, is_charged, State, Visit }
+import ./state { database, is_charged, minutes_charged, State, Visit }
 import ./ticket { TicketKey }
 import ./tickets { TicketView }
 import ./turns
@@ -17,8 +17,8 @@ pub fn add_routes(edit router: http.Router<Text>) {
   router.write("POST /visits/:id/finish", finish)
 }
 
-// `minutes` and `shares` are left out until the visit finishes. The shares are in the tickets'
-// order.
+// `minutes` and `shares` are left out until the visit finishes. The shares are what it charged, in
+// the tickets' order.
 data VisitView is Json {
   id: Text,
   assistant: Text,
@@ -28,13 +28,13 @@ data VisitView is Json {
   tickets: List<TicketView>,
 }
 
-fn view(state: State, id: Str, visit: Visit) -> VisitView {
+fn view(state: State, id: Str, visit: Visit, take shares: List<Size>? = none) -> VisitView {
   VisitView {
     id,
     assistant: visit.assistant,
     started_at: visit.started_at,
     minutes: visit.minutes,
-    shares: visit.minutes.map(length => minutes.divide(length, visit.tickets.size)),
+    shares,
     tickets: visit.tickets.map(key => tickets.view(key.2, state.ticket(key))),
   }
 }
@@ -80,7 +80,7 @@ Correction is http.Query { null_is_none = false }
 fn finish(by: Assistant, request: Request, id: Str, correction: Correction) -> Response {
   database.write(request, by.caller, (state, tx) => {
     lab = state.require_open_lab()
-    var visit = error.found(state.visits.get((lab, id)))
+    visit = error.found(state.visits.get((lab, id)))
     if not access.may_finish_visit(by, visit.assistant) {
       fail error.forbidden("That's another assistant's visit.", code: "not_your_visit")
     }
@@ -92,16 +92,31 @@ fn finish(by: Assistant, request: Request, id: Str, correction: Correction) -> R
     measured = minutes.between(visit.started_at, tx.now)
     length = correction.minutes else measured
     error.check(length <= measured, "minutes can be at most {measured}.", code: "too_long")
-
-    visit.minutes = length
-    state.visits.put((lab, id), visit)
-    charge_students(edit state, lab, visit.tickets, length)
-    http.json_of(200, view(state, id, visit))
+    http.json_of(200, end_visit(edit state, lab, id, visit, length))
   })
 }
 
-// Gives each ticket its share of a visit's length, and leaves it for its student to answer.
-fn charge_students(edit state: State, lab: Str, keys: [TicketKey], length: Size) {
+// Saves a visit's length, charges its students, and returns the reply.
+fn end_visit(edit state: State, lab: Str, id: Str, take visit: Visit, length: Size) -> VisitView {
+  claim result.minutes == length and state.visits.row((lab, id))?.minutes == length
+
+  // The reply shows each ticket beside what it was charged, and those add up to the length.
+  claim result.shares is some(shares)
+    and shares.sum() == length
+    and shares.size == result.tickets.size == (old visit).tickets.size
+    and every at, key in (old visit).tickets {
+      result.tickets[at].id == key.2 and is_charged(old state, state, key, shares[at])
+    }
+
+  visit.minutes = length
+  state.visits.put((lab, id), visit)
+  shares = charge_students(edit state, lab, visit.tickets, length)
+  view(state, id, visit, shares)
+}
+
+// Gives each ticket its share of a visit's length, and leaves it for its student to answer. Returns
+// the shares.
+fn charge_students(edit state: State, lab: Str, keys: [TicketKey], length: Size) -> List<Size> {
   shares = minutes.divide(length, keys.size)
   for at, key in keys {
     invariant every done in 0..at { is_charged(old state, state, keys[done], shares[done]) }
@@ -109,8 +124,7 @@ fn charge_students(edit state: State, lab: Str, keys: [TicketKey], length: Size)
       keys[..at].has(other) or identical(state.tickets.row(other), (old state).tickets.row(other))
     }
 
-    invariant state.tickets.sum_change(old state.tickets, ticket => ticket.minutes)
-      == shares[..at].sum()
+    invariant state.tickets.sum_change(old state.tickets, minutes_charged) == shares[..at].sum()
 
     var ticket = state.ticket(key)
     if key.0 != lab or ticket.status is not :being_helped {
@@ -121,4 +135,6 @@ fn charge_students(edit state: State, lab: Str, keys: [TicketKey], length: Size)
     ticket.minutes += shares[at]
     state.tickets.put(key, ticket)
   }
+
+  shares
 }
