@@ -18,6 +18,9 @@ pub fn waiting_in(state: State, lab: Str) -> List<Waiting> {
       and identical(ticket, one.ticket)
   }
 
+  claim every one in result { one.minutes_had == state.help_had(lab, one.key.1) }
+  claim result.all_distinct(one => one.key)
+
   // Nobody who is waiting is overlooked.
   claim every key: TicketKey {
     if key.0 == lab and state.tickets.row(key)?.status == :waiting {
@@ -28,6 +31,12 @@ pub fn waiting_in(state: State, lab: Str) -> List<Waiting> {
   keys = state.tickets.keys_in(:under(lab))
   var waiting = List<Waiting>()
   for done, key in keys {
+    invariant every one in waiting { one.minutes_had == state.help_had(lab, one.key.1) }
+    invariant every one in waiting {
+      every later in done..keys.size { one.key != keys[later] }
+    }
+
+    invariant waiting.all_distinct(one => one.key)
     invariant every at in 0..done {
       if state.tickets.row(keys[at])?.status == :waiting {
         any one in waiting { one.key == keys[at] }
@@ -43,9 +52,10 @@ pub fn waiting_in(state: State, lab: Str) -> List<Waiting> {
   waiting
 }
 
-// This counts a student's earlier tickets too, so that asking again doesn't start them at 0.
 fn minutes_had(state: State, lab: Str, student: Str) -> Int {
-  state.tickets.all().under((lab, student)).map(row => row.value().minutes).sum()
+  claim result == state.help_had(lab, student)
+
+  state.tickets_of(lab, student).sum(row => row.1.minutes)
 }
 
 data Place is Json {

@@ -32,6 +32,7 @@ pub fn next_group(waiting: [Waiting]) -> List<Waiting> {
   claim result.is_empty() == waiting.is_empty()
   claim result.size <= 6
   claim every member in result { waiting.has(member) }
+  claim if waiting.all_distinct(one => one.key) { result.all_distinct(one => one.key) }
 
   // Nobody who asked for private help is grouped.
   claim every member in result {
@@ -41,6 +42,11 @@ pub fn next_group(waiting: [Waiting]) -> List<Waiting> {
   // The visit goes to the most deserving student, and everyone else in it matches them.
   claim every other in waiting { is_as_deserving(result[0], other) }
   claim every at in 1..result.size { result[0].ticket.problem.matches(result[at].ticket.problem) }
+
+  // The group is in the same order, which decides who is charged an odd minute.
+  claim every later in 0..result.size {
+    every earlier in 0..later { is_as_deserving(result[earlier], result[later]) }
+  }
 
   // A student who matches is left out only if the group is full of students who deserve it as much.
   claim every other in waiting {
@@ -53,12 +59,19 @@ pub fn next_group(waiting: [Waiting]) -> List<Waiting> {
   }
 
   queue = in_order(waiting)
+  proof permutation_distinct(queue, waiting, one => one.key)
   lead = queue.first() else return []
   var group: List<Waiting> = [lead]
   for at in 1..queue.size {
     invariant 1 <= group.size <= 6 and group[0] == lead
     invariant every member in group {
       every later in at..queue.size { is_as_deserving(member, queue[later]) }
+    }
+
+    invariant if queue.all_distinct(one => one.key) {
+      group.all_distinct(one => one.key) and every member in group {
+        every later in at..queue.size { member.key != queue[later].key }
+      }
     }
 
     invariant every seen in 0..at {
