@@ -3,22 +3,43 @@ import json { Json }
 import server/http { Request }
 import server/verbs { Verbs }
 import ./access { Assistant }
+import ./fairness
 import ./state { database, State }
 import ./ticket { TicketKey }
 import ./turns { Waiting }
 
 pub fn add_routes(edit router: http.Router<Text>) { router.read("GET /queue", show) }
 
-// Returns the tickets that are waiting in a lab, in no useful order.
-pub fn waiting_in(state: State, lab: Str) -> List<Waiting> {
-  claim every one in result {
-    one.key.0 == lab
-      and one.ticket.status is :waiting
-      and state.tickets.row(one.key) is some(ticket)
-      and identical(ticket, one.ticket)
+// Returns the tickets for the next visit, which are none only if nobody is waiting.
+pub fn next_in(state: State, lab: Str) -> List<TicketKey> {
+  claim if result.is_empty() {
+    every key: TicketKey { not fairness.is_waiting(state, lab, key) }
+  } else {
+    fairness.is_next_group(state, lab, result)
   }
 
-  claim every one in result { one.minutes_had == state.help_had(lab, one.key.1) }
+  waiting = waiting_in(state, lab)
+  group = turns.next_group(waiting)
+  keys = group.map(one => one.key)
+  if group.is_empty() { return keys }
+
+  prove every one in group { is_as_saved(state, lab, one) }
+  prove fairness.is_from_queue(state, lab, keys)
+  prove every at in 1..keys.size { fairness.may_share_visit(state, keys[0], keys[at]) }
+  prove every one in waiting { fairness.is_not_passed_over(state, lab, keys, one.key) }
+  keys
+}
+
+spec fn is_as_saved(state: State, lab: Str, one: Waiting) -> Bool {
+  one.key.0 == lab
+    and one.ticket.status is :waiting
+    and identical(state.tickets.row(one.key), some(one.ticket))
+    and one.minutes_had == state.help_had(lab, one.key.1)
+}
+
+// Returns the tickets that are waiting in a lab, in no useful order.
+fn waiting_in(state: State, lab: Str) -> List<Waiting> {
+  claim every one in result { is_as_saved(state, lab, one) }
   claim result.all_distinct(one => one.key)
 
   // Nobody who is waiting is overlooked.
@@ -31,7 +52,7 @@ pub fn waiting_in(state: State, lab: Str) -> List<Waiting> {
   keys = state.tickets.keys_in(:under(lab))
   var waiting = List<Waiting>()
   for done, key in keys {
-    invariant every one in waiting { one.minutes_had == state.help_had(lab, one.key.1) }
+    invariant every one in waiting { is_as_saved(state, lab, one) }
     invariant every one in waiting {
       every later in done..keys.size { one.key != keys[later] }
     }

@@ -3,6 +3,7 @@ import error
 import server/saved_state { Tx }
 import server/store
 import ./access { assistant_role, instructor_role }
+import ./fairness
 import ./problem { Problem }
 import ./ticket { Status, Ticket, TicketKey }
 
@@ -211,6 +212,15 @@ pub State is saved_state.Stored {
 
     guard_visits(before, after, edit tx)
     guard_quotas(after, edit tx)
+
+    // This is proved and never run, since it would read the whole queue again.
+    if not tx.skips_proof {
+      proved require every key: VisitKey {
+        if before.visits.row(key) is none and visits.row(key) is some(visit) {
+          before.open_lab == key.0 and fairness.is_next_group(before, key.0, visit.tickets)
+        }
+      }
+    }
   }
 }
 

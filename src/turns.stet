@@ -31,7 +31,10 @@ fn may_join(lead: Waiting, other: Waiting) -> Bool {
 pub fn next_group(waiting: [Waiting]) -> List<Waiting> {
   claim result.is_empty() == waiting.is_empty()
   claim result.size <= 6
-  claim every member in result { waiting.has(member) }
+  claim every member in result {
+    any one in waiting { identical(one, member) }
+  }
+
   claim if waiting.all_distinct(one => one.key) { result.all_distinct(one => one.key) }
 
   // Nobody who asked for private help is grouped.

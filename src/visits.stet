@@ -9,7 +9,6 @@ import ./queue
 import ./state { database, is_charged, minutes_charged, State, Visit }
 import ./ticket { TicketKey }
 import ./tickets { TicketView }
-import ./turns
 
 pub fn add_routes(edit router: http.Router<Text>) {
   router.read("GET /visits", list)
@@ -57,11 +56,11 @@ fn start(by: Assistant, request: Request) -> Response {
       fail error.conflict("Finish your visit first.", code: "visit_under_way")
     }
 
-    group = turns.next_group(queue.waiting_in(state, lab))
+    group = queue.next_in(state, lab)
     if group.is_empty() { return http.empty(204) }
 
     id = tx.new_id()
-    visit = Visit { assistant: tx.user_id, started_at: tx.now, tickets: group.map(one => one.key) }
+    visit = Visit { assistant: tx.user_id, started_at: tx.now, tickets: group }
     state.visits.insert((lab, id), visit)
     for key in visit.tickets {
       var ticket = state.ticket(key)
