@@ -31,5 +31,6 @@ SPEC.md leaves these open. Each has the answer that the program follows until th
 - After a visit, a student is out of the queue, and can't open another ticket, until they answer or withdraw. They can do neither during the visit.
 - An instructor may finish anyone's visit, and a lab can't close while one is under way. Its open tickets end with it, and can't be answered afterward.
 - The report files each ticket under the oldest problem of that lab which it matches. It counts private tickets too, and names no student.
+- The report's lines go by most minutes, then by most students, and then by which problem came up first.
 - A seat or an exercise has up to 60 characters, a lab's title 100, and an error text 10,000 bytes. A lab takes 100 tickets from a student, and 5,000 in all.
 - Accounts and past labs are kept for good.

@@ -353,6 +353,21 @@ test "the report ranks a lab's problems by their minutes, and outlasts the lab" 
   })
 }
 
+test "of problems with the same minutes, the report puts more students first, and then the older" {
+  with_server(() => {
+    ida = instructor()
+    lab = open_lab(ida)
+    students = ["ann", "bo", "cy", "dee", "eve"].map(name => sign_up(name))
+
+    // This isn't the order in which they signed up, or that of the alphabet.
+    asks = [(2, "KeyError"), (0, "TypeError"), (1, "EOFError"), (3, "OSError"), (4, "OSError")]
+    for (who, error_text) in asks { _ = ask(students[who], "A1", error_text) }
+    report = ida.get("/labs/{lab}/report")
+    problems = List.filled_by(4, at => report.text_at("problems.{at}.problem"))
+    expect problems.join(" ") == "OSError KeyError TypeError EOFError"
+  })
+}
+
 // ## A whole lab
 
 // The first mistake is the commonest, so that groups fill up.
