@@ -5,7 +5,7 @@ import server/http { Request }
 import server/verbs { Verbs }
 import ./access { Instructor }
 import ./labs { LabView }
-import ./state { database, State, TicketRow }
+import ./state { database, Lab, State, TicketRow }
 
 pub fn add_routes(edit router: http.Router<Text>) { router.read("GET /labs/:id/report", show) }
 
@@ -20,16 +20,27 @@ data Line is Json {
   still_open: Int,
 }
 
+spec fn tickets_counted(line: Line) -> Int { line.unstuck + line.withdrawn + line.still_open }
+
 // `visits` and `minutes` leave out the visits that are under way.
 data Report is Json { lab: LabView, visits: Int, minutes: Int, problems: List<Line> }
 
 fn show(_: Instructor, request: Request, id: Str) -> Report {
-  database.read(request, state => {
-    lab = error.found(state.labs.get(id))
-    lengths = state.visits.all().under(id).values().filter_map(visit => visit.minutes)
-    problems = ranked(tally_topics(state, id)).map(tally => tally.line)
-    Report { lab: labs.view(id, lab), visits: lengths.size, minutes: lengths.sum(), problems }
-  })
+  database.read(request, state => report_on(state, id, error.found(state.labs.get(id))))
+}
+
+fn report_on(state: State, id: Str, lab: Lab) -> Report {
+  // Each of the lab's tickets is counted once, and so are its minutes.
+  claim result.problems.sum(line => tickets_counted(line)) == state.rows_in(id).size
+  claim result.problems.sum(line => line.minutes) == state.rows_in(id).sum(row => row.1.minutes)
+
+  claim every at in 1..result.problems.size {
+    result.problems[at - 1].minutes >= result.problems[at].minutes
+  }
+
+  lengths = state.visits.all().under(id).values().filter_map(visit => visit.minutes)
+  problems = ranked(tally_topics(state, id)).map(tally => tally.line)
+  Report { lab: labs.view(id, lab), visits: lengths.size, minutes: lengths.sum(), problems }
 }
 
 data Tally { topic: Text, line: Line }
@@ -50,12 +61,56 @@ fn ranked(tallies: [Tally]) -> List<Tally> {
   tallies.sorted_by(tally => (-tally.line.minutes, -tally.line.students, tally.topic[..]))
 }
 
-fn tally_topics(state: State, lab: Str) -> List<Tally> {
-  by_topic = state.tickets.all().under(lab).to_list().group_by(row => copy row.1.topic)
-  by_topic.map((topic, rows) => Tally { topic, line: line(state, lab, topic, rows) })
+// Whether a line has the minutes and the statuses of just these tickets.
+spec fn adds_up(line: Line, rows: [TicketRow]) -> Bool {
+  line.minutes == rows.sum(row => row.1.minutes)
+    and line.unstuck == rows.count(row => row.1.status is :unstuck)
+    and line.withdrawn == rows.count(row => row.1.status is :withdrawn)
+    and tickets_counted(line) == rows.size
 }
 
-fn line(state: State, lab: Str, topic: Str, rows: [TicketRow]) -> Line {
+fn tally_topics(state: State, lab: Str) -> List<Tally> {
+  claim every tally in result {
+    adds_up(tally.line, state.rows_in(lab).filter(row => row.1.topic == tally.topic))
+  }
+
+  claim result.all_distinct(tally => tally.topic)
+  claim result.sum(tally => tally.line.minutes) == state.rows_in(lab).sum(row => row.1.minutes)
+  claim result.sum(tally => tickets_counted(tally.line)) == state.rows_in(lab).size
+
+  tickets = state.tickets_in(lab)
+  by_topic = tickets.group_by(row => copy row.1.topic)
+  proof sum_by_groups(tickets, row => row.1.topic, by_topic, row => row.1.minutes)
+  proof sum_by_groups(tickets, row => row.1.topic, by_topic, _ => 1)
+  groups = by_topic.entry_list()
+  prove every group in groups {
+    identical(group.value, tickets.filter(row => row.1.topic == group.key))
+  }
+
+  prove groups.sum(group => group.value.sum(row => row.1.minutes))
+    == tickets.sum(row => row.1.minutes)
+  prove groups.sum(group => group.value.size) == tickets.size
+  var tallies = List<Tally>()
+  for done, group in groups {
+    invariant tallies.size == done
+    invariant every at in 0..done {
+      tallies[at].topic == groups[at].key and adds_up(tallies[at].line, groups[at].value)
+    }
+
+    invariant tallies.sum(tally => tally.line.minutes)
+      == groups[..done].sum(one => one.value.sum(row => row.1.minutes))
+    invariant tallies.sum(tally => tickets_counted(tally.line))
+      == groups[..done].sum(one => one.value.size)
+
+    tallies.push(Tally { topic: group.key, line: line_for(state, lab, group.key, group.value) })
+  }
+
+  tallies
+}
+
+fn line_for(state: State, lab: Str, topic: Str, rows: [TicketRow]) -> Line {
+  claim adds_up(result, rows)
+
   problem = state.topics.get((lab, topic)) else panic("a topic is never removed")
   Line {
     exercise: problem.exercise,

@@ -1,4 +1,6 @@
 // The stored data, and the rules that every change to it has to follow.
+part rows
+
 import error
 import server/saved_state { Tx }
 import server/store
@@ -64,42 +66,6 @@ pub fn State.require_open_lab(self) -> Text {
 // For a key that came from a stored row.
 pub fn State.ticket(self, key: TicketKey) -> Ticket {
   @tickets.get(key) else panic("a ticket is never removed")
-}
-
-pub type TicketRow = (TicketKey, Ticket)
-
-// A student's tickets in a lab, oldest first.
-pub spec fn State.rows_of(self, lab: Str, student: Str) -> [TicketRow] {
-  @tickets.entries().filter(row => row.0.0 == lab and row.0.1 == student)
-}
-
-pub fn State.tickets_of(self, lab: Str, student: Str) -> List<TicketRow> {
-  claim identical(result, @rows_of(lab, student))
-
-  rows = @tickets.all().under((lab, student)).to_list()
-  prove rows.strictly_sorted((a, b) => a.0 < b.0)
-  prove @tickets.entries().strictly_sorted((a, b) => a.0 < b.0)
-  prove @rows_of(lab, student).strictly_sorted((a, b) => a.0 < b.0)
-  prove every row in @rows_of(lab, student) {
-    any r in rows { identical(r, row) }
-  }
-
-  prove every row in rows {
-    any r in @tickets.entries() { identical(r, row) }
-  }
-
-  prove every row in rows {
-    any r in @rows_of(lab, student) { identical(r, row) }
-  }
-
-  proof same_members_sorted(rows, @rows_of(lab, student), (a, b) => a.0 < b.0)
-  rows
-}
-
-// All the help that a student has had in a lab. It counts their earlier tickets too, so that asking
-// again doesn't start them at 0.
-pub spec fn State.help_had(self, lab: Str, student: Str) -> Int {
-  @rows_of(lab, student).sum(row => row.1.minutes)
 }
 
 // Returns the id of the oldest topic that matches, and adds one if none does. Taking the closest
