@@ -34,13 +34,19 @@ fn report_on(state: State, id: Str, lab: Lab) -> Report {
   claim result.problems.sum(line => tickets_counted(line)) == state.rows_in(id).size
   claim result.problems.sum(line => line.minutes) == state.rows_in(id).sum(row => row.1.minutes)
 
+  claim if state.is_balanced() { result.problems.sum(line => line.minutes) == result.minutes }
+
   claim every at in 1..result.problems.size {
     result.problems[at - 1].minutes >= result.problems[at].minutes
   }
 
-  lengths = state.visits.all().under(id).values().filter_map(visit => visit.minutes)
+  visits = state.visits_in(id)
+  finished = visits.count(row => not row.1.is_under_way())
+  minutes = visits.sum(row => row.1.minutes else 0)
+  prove minutes == state.minutes_visited_in(id)
+  prove state.rows_in(id).sum(row => row.1.minutes) == state.minutes_charged_in(id)
   problems = ranked(tally_topics(state, id)).map(tally => tally.line)
-  Report { lab: labs.view(id, lab), visits: lengths.size, minutes: lengths.sum(), problems }
+  Report { lab: labs.view(id, lab), visits: finished, minutes, problems }
 }
 
 data Tally { topic: Text, line: Line }

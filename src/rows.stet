@@ -18,6 +18,22 @@ pub spec fn State.help_had(self, lab: Str, student: Str) -> Int {
   @rows_of(lab, student).sum(row => row.1.minutes)
 }
 
+pub spec fn State.minutes_charged_in(self, lab: Str) -> Int {
+  @tickets.entries().sum(row => if row.0.0 == lab { row.1.minutes } else { 0 })
+}
+
+pub spec fn State.minutes_visited_in(self, lab: Str) -> Int {
+  @visits.entries().sum(row => if row.0.0 == lab { row.1.minutes else 0 } else { 0 })
+}
+
+// In each lab, the tickets have been charged just what its visits took. A new server starts out
+// this way, and `State.rules` requires every change to keep it so.
+pub spec fn State.is_balanced(self) -> Bool {
+  every lab: Text { @minutes_charged_in(lab) == @minutes_visited_in(lab) }
+}
+
+pub proof fn new_state_is_balanced() { claim State {}.is_balanced() }
+
 pub fn State.tickets_in(self, lab: Str) -> List<TicketRow> {
   claim identical(result, @rows_in(lab))
 
@@ -66,5 +82,31 @@ pub fn State.tickets_of(self, lab: Str, student: Str) -> List<TicketRow> {
   }
 
   proof same_members_sorted(rows, @rows_of(lab, student), (a, b) => a.0 < b.0)
+  rows
+}
+
+pub fn State.visits_in(self, lab: Str) -> List<(VisitKey, Visit)> {
+  claim identical(result, @visits.entries().filter(row => row.0.0 == lab))
+
+  spec wanted = @visits.entries().filter(row => row.0.0 == lab)
+  rows = @visits.all().under(lab).to_list()
+  prove every row in rows {
+    any saved in @visits.entries() { identical(saved, row) }
+  }
+
+  prove rows.strictly_sorted((a, b) => a.0 < b.0)
+  prove @visits.entries().strictly_sorted((a, b) => a.0 < b.0)
+  prove wanted.strictly_sorted((a, b) => a.0 < b.0)
+  prove every row in wanted { identical(@visits.row(row.0), some(row.1)) }
+  prove every row in wanted { rows.map(other => other.0).has(row.0) }
+  prove every row in wanted {
+    any other in rows { identical(other, row) }
+  }
+
+  prove every row in rows {
+    any other in wanted { identical(other, row) }
+  }
+
+  proof same_members_sorted(rows, wanted, (a, b) => a.0 < b.0)
   rows
 }

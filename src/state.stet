@@ -179,8 +179,9 @@ pub State is saved_state.Stored {
     guard_visits(before, after, edit tx)
     guard_quotas(after, edit tx)
 
-    // This is proved and never run, since it would read the whole queue again.
+    // These are proved and never run, since they would read whole tables.
     if not tx.skips_proof {
+      proved require if before.is_balanced() { after.is_balanced() }
       proved require every key: VisitKey {
         if before.visits.row(key) is none and visits.row(key) is some(visit) {
           before.open_lab == key.0 and fairness.is_next_group(before, key.0, visit.tickets)

@@ -118,6 +118,11 @@ fn end_visit(edit state: State, lab: Str, id: Str, take visit: Visit, length: Si
 fn charge_students(edit state: State, lab: Str, keys: [TicketKey], length: Size) -> List<Size> {
   shares = minutes.divide(length, keys.size)
   for at, key in keys {
+    invariant every other: Text {
+      state.minutes_charged_in(other)
+        == (old state).minutes_charged_in(other) + if other == lab { shares[..at].sum() } else { 0 }
+    }
+
     invariant every done in 0..at { is_charged(old state, state, keys[done], shares[done]) }
     invariant every other: TicketKey {
       keys[..at].has(other) or identical(state.tickets.row(other), (old state).tickets.row(other))
