@@ -12,6 +12,7 @@ import server/saved_state
 import ./access { instructor_role }
 import ./accounts
 import ./labs
+import ./privacy
 import ./queue
 import ./report
 import ./state { database }

@@ -1,12 +1,13 @@
 // A student's routes. A ticket's key has its student's id in it, and these take that from the
-// caller, so they can't reach anyone else's.
+// caller, so they can't reach anyone else's. privacy.stet proves that of `list_for` and
+// `answer_for`, so put any new logic in those.
 import error
 import json { Json }
 import server/http { Created, Reply, Request, Response }
 import server/verbs { Verbs }
 import ./access { Student }
 import ./problem { Problem }
-import ./state { database }
+import ./state { database, State, TicketRow }
 import ./ticket { Answer, ErrorText, Label, Status, Ticket }
 
 pub fn add_routes(edit router: http.Router<Text>) {
@@ -42,15 +43,20 @@ pub fn view(id: Str, ticket: Ticket) -> TicketView {
   }
 }
 
-data TicketList is Json { tickets: List<TicketView> }
+pub data TicketList is Json { tickets: List<TicketView> }
 
-// Lists the caller's tickets in the open lab, newest first.
 fn list(caller: Student, request: Request) -> TicketList {
-  database.read(request, state => {
-    lab = state.open_lab else return TicketList { tickets: [] }
-    rows = state.tickets.all().under((lab, caller.id)).reversed().to_list()
-    TicketList { tickets: rows.map((((_, _, id), ticket)) => view(id, ticket)) }
-  })
+  database.read(request, state => list_for(state, caller.id))
+}
+
+// Lists a student's tickets in the open lab, newest first.
+pub fn list_for(state: State, student: Str) -> TicketList {
+  lab = state.open_lab else return TicketList { tickets: [] }
+  TicketList { tickets: newest_first(state.tickets_of(lab, student)) }
+}
+
+fn newest_first(rows: [TicketRow]) -> List<TicketView> {
+  rows.reversed().map((((_, _, id), ticket)) => view(id, ticket))
 }
 
 data NewTicket is Json { seat: Label, exercise: Label, error: ErrorText, private: Bool = false }
@@ -91,13 +97,28 @@ fn withdraw(caller: Student, request: Request, id: Str) -> Response {
 
 fn save_answer(caller: Student, request: Request, id: Str, said: Answer) -> Response {
   database.write(request, caller, (state, tx) => {
-    key = (state.require_open_lab(), tx.user_id, copy id)
-    var ticket = error.found(state.tickets.get(key))
-    if not ticket.take_answer(said) {
-      fail error.conflict("That ticket's status is {ticket.status}.", code: "wrong_status")
-    }
-
-    state.tickets.put(key, ticket)
-    http.json_of(200, view(id, ticket))
+    http.json_of(200, answer_for(edit state, tx.user_id, id, said))
   })
+}
+
+pub fn answer_for(edit state: State, student: Str, id: Str, said: Answer) -> TicketView {
+  // A student who is still stuck after a visit is always let back in, with their waiting time.
+  claim if old state.open_lab is some(lab)
+      and (old state).tickets.row((lab, student, id)) is some(was)
+      and was.status is :visited
+      and said is :still_stuck {
+    succeeds
+      and state.tickets.row((lab, student, id)) is some(now)
+      and now.status is :waiting
+      and now.asked_at == was.asked_at
+  }
+
+  key = (state.require_open_lab(), copy student, copy id)
+  var ticket = error.found(state.tickets.get(key))
+  if not ticket.take_answer(said) {
+    fail error.conflict("That ticket's status is {ticket.status}.", code: "wrong_status")
+  }
+
+  state.tickets.put(key, ticket)
+  view(id, ticket)
 }
