@@ -368,6 +368,16 @@ test "of problems with the same minutes, the report puts more students first, an
   })
 }
 
+test "an error with no words left is in nobody's group, and has its own line in the report" {
+  with_server(() => {
+    ida = instructor()
+    lab = open_lab(ida)
+    for name in ["ann", "bo"] { expect ask(sign_up(name), name, "42").status() == 201 }
+    expect seats(ida.post("/visits", ""), "tickets") == "ann"
+    expect ida.get("/labs/{lab}/report").int_at("problems.size") == 2
+  })
+}
+
 // ## A whole lab
 
 // The first mistake is the commonest, so that groups fill up.

@@ -80,6 +80,11 @@ pub fn State.file_under_topic(edit self, edit tx: Tx, lab: Str, problem: Frozen<
   id
 }
 
+// A problem with no words left matches nothing, so it's filed under itself.
+fn State.is_topic_for(self, lab: Str, id: Str, problem: Problem) -> Bool {
+  @topics.get((lab, id)) is some(topic) and (topic.matches(problem) or topic.value == problem)
+}
+
 const most_tickets_per_student = 100
 const most_tickets_per_lab = 5_000
 
@@ -88,7 +93,7 @@ pub State is saved_state.Stored {
 
   fn rules(before: State, after: State, edit tx: Tx) {
     // A new table won't compile until it's listed here.
-    State { labs, open_lab, tickets, visits, topics: _ } = after
+    State { labs, open_lab, tickets, visits, topics } = after
 
     labs_are_unchanged =
       open_lab == before.open_lab and labs.all_changes(before.labs, (_, _, _) => false)
@@ -96,6 +101,10 @@ pub State is saved_state.Stored {
       "only an instructor opens or closes a lab",
       labs_are_unchanged or tx.role >= instructor_role,
     )
+
+    stays_closed = open_lab == before.open_lab or not (open_lab is some(id) and before.labs.has(id))
+    kept_stays_closed = tx.keeps_rule("a closed lab is never opened again", stays_closed)
+    proved require kept_stays_closed
 
     in_open_lab = tickets.all_changes(before.tickets, ((lab, _, _), _, _) => before.open_lab == lab)
     kept_in_open_lab = tx.keeps_rule("a closed lab's tickets don't change", in_open_lab)
@@ -118,6 +127,19 @@ pub State is saved_state.Stored {
 
     kept_in_steps = tx.keeps_rule("a ticket's status moves one step at a time", in_steps)
     proved require kept_in_steps
+
+    topics_are_fixed = topics.all_old_rows(before.topics, _ => false)
+    kept_topics_are_fixed =
+      tx.keeps_rule("a line of the report keeps its problem", topics_are_fixed)
+    proved require kept_topics_are_fixed
+
+    well_filed = tickets.all_changes(before.tickets, ((lab, _, _), was, now) => {
+      was is not none
+        or (now is some(ticket) and after.is_topic_for(lab, ticket.topic, ticket.problem))
+    })
+
+    kept_well_filed = tx.keeps_rule("a ticket is filed under a problem like its own", well_filed)
+    proved require kept_well_filed
 
     by_its_student = tickets.all_changes(before.tickets, ((_, student, _), was, now) => {
       student == tx.user_id or is_step_of_visit(was?.status, now?.status)

@@ -37,6 +37,7 @@ fn new_ticket(is_private: Bool = false) -> Ticket {
 fn monday() -> State {
   var state = State {}
   open_monday(edit state)
+  state.topics.put(("monday", "1"), new_ticket().problem)
   for student in ["ann", "bo", "pia"] {
     state.tickets.put(key_of(student), new_ticket(is_private: student == "pia"))
   }
@@ -50,6 +51,12 @@ fn edit_ticket(edit state: State, student: Str, change: fn(edit Ticket)) {
 
 fn withdraw_ann(edit state: State) {
   edit_ticket(edit state, "ann", ticket => ticket.status = :withdrawn)
+}
+
+test "a closed lab is never opened again" {
+  closed = State { ..monday(), open_lab: none }
+  expect broken_by(closed, "ida", instructor_role, open_monday)
+    == "a closed lab is never opened again"
 }
 
 test "a closed lab's tickets don't change" {
@@ -82,6 +89,23 @@ test "a new ticket starts to wait now" {
   expect broken_by_asking(Ticket { ..new_ticket(), asked_at: Moment.epoch() - 1s }) == rule
   expect broken_by_asking(Ticket { ..new_ticket(), status: :visited }) == rule
   expect broken_by_asking(Ticket { ..new_ticket(), minutes: 1 }) == rule
+}
+
+test "a ticket is filed under a problem like its own" {
+  rule = "a ticket is filed under a problem like its own"
+  expect broken_by_asking(Ticket { ..new_ticket(), topic: "2" }) == rule
+  expect broken_by_asking(Ticket { ..new_ticket(), problem: Frozen.of(Problem("3", "EOFError")) })
+    == rule
+}
+
+test "a line of the report keeps its problem" {
+  broken = broken_by(monday(), "ann", 0, state => if each(true, false) {
+    state.topics.put(("monday", "1"), Frozen.of(Problem("3", "EOFError")))
+  } else {
+    state.topics.remove(("monday", "1"))
+  })
+
+  expect broken == "a line of the report keeps its problem"
 }
 
 test "a student can withdraw or answer, and make no other change of status" {
