@@ -18,22 +18,6 @@ pub spec fn State.help_had(self, lab: Str, student: Str) -> Int {
   @rows_of(lab, student).sum(row => row.1.minutes)
 }
 
-pub spec fn State.minutes_charged_in(self, lab: Str) -> Int {
-  @tickets.entries().sum(row => if row.0.0 == lab { row.1.minutes } else { 0 })
-}
-
-pub spec fn State.minutes_visited_in(self, lab: Str) -> Int {
-  @visits.entries().sum(row => if row.0.0 == lab { row.1.minutes else 0 } else { 0 })
-}
-
-// In each lab, the tickets have been charged just what its visits took. A new server starts out
-// this way, and `State.rules` requires every change to keep it so.
-pub spec fn State.is_balanced(self) -> Bool {
-  every lab: Text { @minutes_charged_in(lab) == @minutes_visited_in(lab) }
-}
-
-pub proof fn new_state_is_balanced() { claim State {}.is_balanced() }
-
 pub fn State.tickets_in(self, lab: Str) -> List<TicketRow> {
   claim identical(result, @rows_in(lab))
 

@@ -1,5 +1,5 @@
 // The stored data, and the rules that every change to it has to follow.
-part rows
+part invariants, rows
 
 import error
 import server/saved_state { Tx }
@@ -204,6 +204,7 @@ pub State is saved_state.Stored {
     // These are proved and never run, since they would read whole tables.
     if not tx.skips_proof {
       proved require if before.is_balanced() { after.is_balanced() }
+      proved require if before.has_no_double_visit() { after.has_no_double_visit() }
       proved require every key: VisitKey {
         if before.visits.row(key) is none and visits.row(key) is some(visit) {
           before.open_lab == key.0 and fairness.is_next_group(before, key.0, visit.tickets)

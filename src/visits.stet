@@ -62,7 +62,17 @@ fn start(by: Assistant, request: Request) -> Response {
     id = tx.new_id()
     visit = Visit { assistant: tx.user_id, started_at: tx.now, tickets: group }
     state.visits.insert((lab, id), visit)
-    for key in visit.tickets {
+    spec unvisited = state.tickets
+    for at, key in visit.tickets {
+      invariant every done in 0..at {
+        state.tickets.row(visit.tickets[done])?.status == :being_helped
+      }
+
+      invariant every other: TicketKey {
+        state.tickets.row(other)?.status == :being_helped
+          or unvisited.row(other)?.status != :being_helped
+      }
+
       var ticket = state.ticket(key)
       ticket.status = :being_helped
       state.tickets.put(key, ticket)
