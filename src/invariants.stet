@@ -10,8 +10,7 @@ pub spec fn State.minutes_visited_in(self, lab: Str) -> Int {
   @visits.entries().sum(row => if row.0.0 == lab { row.1.minutes else 0 } else { 0 })
 }
 
-// In each lab, the tickets have been charged just what its visits took. A new server starts out
-// this way, and `State.rules` requires every change to keep it so.
+// In each lab, the tickets have been charged just what its visits took.
 pub spec fn State.is_balanced(self) -> Bool {
   every lab: Text { @minutes_charged_in(lab) == @minutes_visited_in(lab) }
 }

@@ -51,7 +51,7 @@ fn report_on(state: State, id: Str, lab: Lab) -> Report {
 
 data Tally { topic: Text, line: Line }
 
-// Topics' ids rise with time, so the last test puts the problem that came up first ahead.
+// Topics' ids rise with time, so comparing them puts the problem that came up first ahead.
 spec fn may_come_before(one: Tally, other: Tally) -> Bool {
   if one.line.minutes != other.line.minutes { return one.line.minutes > other.line.minutes }
   if one.line.students != other.line.students { return one.line.students > other.line.students }

@@ -22,24 +22,8 @@ pub fn State.tickets_in(self, lab: Str) -> List<TicketRow> {
   claim identical(result, @rows_in(lab))
 
   rows = @tickets.all().under(lab).to_list()
-  prove every row in rows {
-    any saved in @tickets.entries() { identical(saved, row) }
-  }
-
-  prove rows.strictly_sorted((a, b) => a.0 < b.0)
-  prove @tickets.entries().strictly_sorted((a, b) => a.0 < b.0)
-  prove @rows_in(lab).strictly_sorted((a, b) => a.0 < b.0)
-  prove every row in @rows_in(lab) { identical(@tickets.row(row.0), some(row.1)) }
-  prove every row in @rows_in(lab) { rows.map(other => other.0).has(row.0) }
-  prove every row in @rows_in(lab) {
-    any other in rows { identical(other, row) }
-  }
-
-  prove every row in rows {
-    any other in @rows_in(lab) { identical(other, row) }
-  }
-
-  proof same_members_sorted(rows, @rows_in(lab), (a, b) => a.0 < b.0)
+  prove every row in @tickets.entries() { row.0.0 != lab or rows.map(other => other.0).has(row.0) }
+  proof walk_is_filter(rows, @tickets.entries(), row => row.0.0 == lab, (a, b) => a < b)
   rows
 }
 
@@ -48,49 +32,61 @@ pub fn State.tickets_of(self, lab: Str, student: Str) -> List<TicketRow> {
   claim identical(result, @rows_of(lab, student))
 
   rows = @tickets.all().under((lab, student)).to_list()
-  prove every row in rows {
-    any saved in @tickets.entries() { identical(saved, row) }
+  prove every row in @tickets.entries() {
+    row.0.0 != lab or row.0.1 != student or rows.map(other => other.0).has(row.0)
   }
 
-  prove rows.strictly_sorted((a, b) => a.0 < b.0)
-  prove @tickets.entries().strictly_sorted((a, b) => a.0 < b.0)
-  prove @rows_of(lab, student).strictly_sorted((a, b) => a.0 < b.0)
-  prove every row in @rows_of(lab, student) { identical(@tickets.row(row.0), some(row.1)) }
-  prove every row in @rows_of(lab, student) { rows.map(other => other.0).has(row.0) }
-  prove every row in @rows_of(lab, student) {
-    any other in rows { identical(other, row) }
-  }
-
-  prove every row in rows {
-    any other in @rows_of(lab, student) { identical(other, row) }
-  }
-
-  proof same_members_sorted(rows, @rows_of(lab, student), (a, b) => a.0 < b.0)
+  proof walk_is_filter(
+    rows,
+    @tickets.entries(),
+    row => row.0.0 == lab and row.0.1 == student,
+    (a, b) => a < b,
+  )
   rows
 }
 
 pub fn State.visits_in(self, lab: Str) -> List<(VisitKey, Visit)> {
   claim identical(result, @visits.entries().filter(row => row.0.0 == lab))
 
-  spec wanted = @visits.entries().filter(row => row.0.0 == lab)
   rows = @visits.all().under(lab).to_list()
-  prove every row in rows {
-    any saved in @visits.entries() { identical(saved, row) }
-  }
-
-  prove rows.strictly_sorted((a, b) => a.0 < b.0)
-  prove @visits.entries().strictly_sorted((a, b) => a.0 < b.0)
-  prove wanted.strictly_sorted((a, b) => a.0 < b.0)
-  prove every row in wanted { identical(@visits.row(row.0), some(row.1)) }
-  prove every row in wanted { rows.map(other => other.0).has(row.0) }
-  prove every row in wanted {
-    any other in rows { identical(other, row) }
-  }
-
-  prove every row in rows {
-    any other in wanted { identical(other, row) }
-  }
-
-  proof same_members_sorted(rows, wanted, (a, b) => a.0 < b.0)
+  prove every row in @visits.entries() { row.0.0 != lab or rows.map(other => other.0).has(row.0) }
+  proof walk_is_filter(rows, @visits.entries(), row => row.0.0 == lab, (a, b) => a < b)
   rows
+}
+
+// A walk that has the wanted rows of a table and no others, in the table's order, is a filter of
+// it.
+proof fn walk_is_filter<K: Exact, V: Exact>(
+  walk: [(K, V)],
+  table_rows: [(K, V)],
+  is_wanted: fn((K, V)) -> Bool,
+  precedes: fn(K, K) -> Bool,
+) {
+  require walk.strictly_sorted((a, b) => precedes(a.0, b.0))
+  require table_rows.strictly_sorted((a, b) => precedes(a.0, b.0))
+  require every row in walk {
+    is_wanted(row) and any saved in table_rows { identical(saved, row) }
+  }
+
+  require every saved in table_rows {
+    not is_wanted(saved) or any row in walk { identical(row.0, saved.0) }
+  }
+
+  claim identical(walk, table_rows.filter(is_wanted))
+
+  spec wanted = table_rows.filter(is_wanted)
+  prove wanted.strictly_sorted((a, b) => precedes(a.0, b.0))
+  prove every saved in table_rows {
+    every other in table_rows { not identical(saved.0, other.0) or identical(saved, other) }
+  }
+
+  prove every saved in wanted {
+    any row in walk { identical(row, saved) }
+  }
+
+  prove every row in walk {
+    any saved in wanted { identical(saved, row) }
+  }
+
+  same_members_sorted(walk, wanted, (a, b) => precedes(a.0, b.0))
 }
