@@ -80,13 +80,5 @@ proof fn walk_is_filter<K: Exact, V: Exact>(
     every other in table_rows { not identical(saved.0, other.0) or identical(saved, other) }
   }
 
-  prove every saved in wanted {
-    any row in walk { identical(row, saved) }
-  }
-
-  prove every row in walk {
-    any saved in wanted { identical(saved, row) }
-  }
-
   same_members_sorted(walk, wanted, (a, b) => precedes(a.0, b.0))
 }
