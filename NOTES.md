@@ -9,6 +9,7 @@ SPEC.md leaves these open. Each has the answer that the program follows until th
 - **How small is a small group?** Up to six, the number in SPEC.md's example.
 - **Does the same error in two exercises match?** No, since the assistant would have to explain two programs.
 - **Can two labs run at once?** No. Run a server for each room.
+- **May a student work out how large their group was?** Yes. Their ticket shows their share of the visit's minutes, and an odd minute hints at who had had less help. It shows nothing else about the others.
 - **Who counts as a student?** Anyone who can reach the server and signs up. There is no class list, so a second account starts again at 0 minutes.
 
 ## Rules that must always hold
@@ -16,9 +17,11 @@ SPEC.md leaves these open. Each has the answer that the program follows until th
 2. The next visit goes to whoever has had the least help, and among those, to whoever has waited longest.
 3. I'm only grouped with a student whose problem matches mine, and I'm not left out of their group while it has room.
 4. If I'm still stuck after a visit, I'm back in the queue with my original waiting time.
-5. The minutes that a group's members are charged add up exactly to the visit's length.
+5. The minutes that a group's members are charged add up exactly to the visit's length, and I'm only charged for my own visits.
 6. I have one place in the queue at most, and two assistants are never sent to me at once.
 7. No other student can see my ticket, answer for me or take me out of the queue.
+8. My ticket stays as I sent it, and once I'm unstuck or have withdrawn, it's never reopened.
+9. The report counts each ticket once, and its lines add up to its total minutes.
 
 ## Other rules
 - Only the first error in a text is compared, or the first warning if it has no error. A text with neither is compared whole. In each case, just its first 100 words and marks count.
