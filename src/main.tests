@@ -188,6 +188,28 @@ test "an assistant gets the first student, and those who match and don't mind a 
   })
 }
 
+test "students whose unit tests fail for different reasons are helped and reported apart" {
+  with_server(() => {
+    ida = instructor()
+    lab = open_lab(ida)
+    heading = """
+      ERROR: test_mean (__main__.MeanTest.test_mean)
+      ----------------------------------------------------------------------
+      Traceback (most recent call last):
+        File "/home/ann/lab/mean.py", line 4, in test_mean
+          self.assertEqual(total / count, 2)
+      """
+    _ = ask(sign_up("ann"), "A1", "{heading}\nZeroDivisionError: division by zero")
+    _ = ask(sign_up("bo"), "B2", "{heading}\nNameError: name 'total' is not defined")
+    _ = ask(sign_up("cy"), "C3", "ZeroDivisionError: division by zero")
+    expect seats(ida.post("/visits", ""), "tickets") == "A1 C3"
+
+    report = ida.get("/labs/{lab}/report")
+    expect report.text_at("problems.0.problem") == "ZeroDivisionError: division by zero"
+    expect report.text_at("problems.1.problem") == "NameError: name _ is not defined"
+  })
+}
+
 test "of two assistants who ask at once, only one is sent to a student" {
   with_lab(() => {
     assistants = [assistant("tom"), assistant("uma")]
