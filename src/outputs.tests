@@ -1,0 +1,179 @@
+// What real tools print for a beginner's mistakes, shortened. The layouts are those of CPython
+// 3.11, GCC 12, OpenJDK 17, Node 22, Go 1.26 and rustc. GHC's hasn't been checked against a run.
+import ./gist
+import ./problem { Problem }
+
+// ## Finding the message
+
+// Each layout has MESSAGE where the tool puts the message, and each message comes with its gist.
+data Tool { layouts: List<Text>, messages: List<(Text, Text)> }
+
+const traceback = """
+  Traceback (most recent call last):
+    File "/home/ann/lab/mean.py", line 4, in <module>
+      print(total / count)
+            ~~~~~~^~~~~~~
+  MESSAGE
+  """
+
+const python = Tool {
+  layouts: [
+    traceback,
+    "E\n======\nERROR: test_mean (__main__.Mean.test_mean)\n------\n{traceback}\n\nFAILED (errors=1)",
+    "ERROR:root:no marks\n{traceback}",
+    "Enter a mark: x\nError: please type a number\nEnter a mark: {traceback}",
+    "{traceback}\n\nDuring handling of the above exception, another exception occurred:\n\n"
+      + traceback.replace("MESSAGE", "EOFError: EOF when reading a line"),
+  ],
+  messages: [
+    ("ZeroDivisionError: division by zero", "ZeroDivisionError: division by zero"),
+    ("NameError: name 'total' is not defined", "NameError: name _ is not defined"),
+    ("StopIteration", "StopIteration"),
+    ("bank.Overdrawn: the balance is too low", "Overdrawn: the balance is too low"),
+    ("Underflow: empty stack", "Underflow: empty stack"),
+  ],
+}
+
+const gcc_warning = """
+  sum.c: In function ‘main’:
+  sum.c:3:16: warning: unused variable ‘count’ [-Wunused-variable]
+      3 |   int count;
+        |       ^~~~~
+  """
+
+const linker_summary = "collect2: error: ld returned 1 exit status"
+
+const linker = Tool {
+  layouts: [
+    "sum.c:(.text+0x5): MESSAGE",
+    "/usr/bin/ld: /tmp/ccrTFEdm.o: in function `main':\nsum.c:(.text+0x5): MESSAGE\n{linker_summary}",
+    "{gcc_warning}\n/usr/bin/ld: /tmp/ccZEGGxL.o:(.data+0x0): MESSAGE\n{linker_summary}",
+  ],
+  messages: [
+    ("undefined reference to `total'", "undefined reference to _"),
+    ("multiple definition of `total'", "multiple definition of _"),
+  ],
+}
+
+const linker_alone = Tool {
+  layouts: ["/usr/bin/ld: MESSAGE\n{linker_summary}", "{gcc_warning}\n/usr/bin/ld: MESSAGE"],
+  messages: [
+    ("cannot find sum.o: No such file or directory", "cannot find _: No such file or directory"),
+    ("cannot open output file a.out: Is a directory", "cannot open output file _: Is a directory"),
+  ],
+}
+
+const c_program = Tool {
+  layouts: ["MESSAGE", "{gcc_warning}\nMESSAGE", "The total is 3\nMESSAGE"],
+  messages: [("Segmentation fault (core dumped)", "Segmentation fault (core dumped)")],
+}
+
+const cpp_program = Tool {
+  layouts: [
+    "terminate called after throwing an instance of 'std::logic_error'\n  MESSAGE\nAborted",
+  ],
+  messages: [("what():  empty stack", "empty stack"), ("what():  stoi", "stoi")],
+}
+
+const java = Tool {
+  layouts: ["Exception in thread \"main\" MESSAGE\n\tat Sum.main(Sum.java:4)"],
+  messages: [
+    ("java.util.InputMismatchException", "InputMismatchException"),
+    ("Sum$OverdrawnException", "OverdrawnException"),
+    ("Sum$EmptyException: no items", "EmptyException: no items"),
+  ],
+}
+
+const node = Tool {
+  layouts: [
+    "/home/ann/sum.js:1\nconst reply = \{ error: total };\n                       ^\n\nMESSAGE",
+    "node:assert:150\n  throw new AssertionError(obj);\n  ^\n\nMESSAGE\n    at Object.<anonymous> (/home/ann/sum.js:1:19)\n\nNode.js v22.23.2",
+  ],
+  messages: [
+    ("ReferenceError: total is not defined", "ReferenceError: _ is not defined"),
+    (
+      "AssertionError [ERR_ASSERTION]: Expected values to be strictly equal:",
+      "AssertionError [_]: Expected values to be strictly equal:",
+    ),
+  ],
+}
+
+const go_compiler = Tool {
+  layouts: [
+    "./sum.go:4:1: MESSAGE",
+    "# command-line-arguments\n./sum.go:4:1: MESSAGE\n./sum.go:9:13: undefined: count",
+    "# lab/sum\n.\\sum.go:4:1: MESSAGE\n.\\sum.go:9:2: syntax error: unexpected newline",
+  ],
+  messages: [
+    ("declared and not used: total", "declared and not used: _"),
+    ("missing return", "missing return"),
+  ],
+}
+
+const go_program = Tool {
+  layouts: [
+    "MESSAGE\n\ngoroutine 1 [running]:\nmain.main()\n\t/home/ann/sum.go:5 +0x25\nexit status 2",
+  ],
+  messages: [
+    ("panic: assignment to entry in nil map", "assignment to entry in nil map"),
+    ("panic: empty stack", "empty stack"),
+    ("panic: runtime error: integer divide by zero", "error: integer divide by zero"),
+  ],
+}
+
+const rust_panic = """
+  thread 'main' (6638) panicked at sum.rs:1:62:
+  MESSAGE
+  note: run with `RUST_BACKTRACE=1` environment variable to display a backtrace
+  """
+
+const rust = Tool {
+  layouts: [rust_panic, "warning: unused variable: `count`\n --> sum.rs:2:9\n\n{rust_panic}"],
+  messages: [
+    ("attempt to divide by zero", "attempt to divide by zero"),
+    ("attempt to add with overflow", "attempt to add with overflow"),
+  ],
+}
+
+const ghc = Tool {
+  layouts: ["Sum.hs:3:8: error:\n    MESSAGE\n  |\n3 | main = total\n  |        ^^^^^"],
+  messages: [
+    ("Not in scope: ‘total’", "error: Not in scope: _"),
+    ("parse error on input ‘=’", "error: parse error on input '='"),
+  ],
+}
+
+const tools: List<Tool> = [
+  python,
+  linker,
+  linker_alone,
+  c_program,
+  cpp_program,
+  java,
+  node,
+  go_compiler,
+  go_program,
+  rust,
+  ghc,
+]
+
+test "a mistake has the same gist whatever is printed around it, and however it's pasted" {
+  tool = tools[each(0..tools.size)]
+  (margin, line_end) = (each("", "    "), each("\n", "\r\n"))
+  for layout in tool.layouts {
+    for (message, expected) in tool.messages {
+      lines = layout.replace("MESSAGE", message).lines().map(line => "{margin}{line}")
+      expect gist.of(lines.join(line_end)).text == expected
+    }
+  }
+}
+
+test "different mistakes don't match for what's printed around them" {
+  tool = tools[each(0..tools.size)]
+  for layout in tool.layouts {
+    problems = tool.messages.map(message => Problem("3", layout.replace("MESSAGE", message.0)))
+    for at, one in problems {
+      expect one.matches(one) and not problems[..at].any(other => one.matches(other))
+    }
+  }
+}
