@@ -1,7 +1,8 @@
 // Reduces an error text to its gist: the message, without the names and line numbers that differ
 // between students who made the same mistake.
 import unicode
-import ./tokens { Token }
+import ./messages
+import ./tokens { is_word, starts_with, Token }
 
 // A message is much shorter than this. It bounds the work of comparing two pasted pages.
 const most_tokens = 100
@@ -11,7 +12,7 @@ const most_tokens = 100
 pub data Gist { text: Text, words: Set<Text> }
 
 pub fn of(error_text: Str) -> Gist {
-  message = without_suggestion(find_message(error_text))
+  message = without_suggestion(messages.find(error_text))
   stripped = without_bare_names(message.first_items(most_tokens))
   var words = Set<Text>()
   for token in stripped {
@@ -19,51 +20,6 @@ pub fn of(error_text: Str) -> Gist {
   }
 
   Gist { text: write(stripped), words }
-}
-
-// The part of a line from its label on, as in "error: …" or "TypeError: …".
-data Labeled { is_warning: Bool, indent: Int, message: List<Token> }
-
-// Finds the first error, since later ones tend to follow from it. Echoed source code can look like
-// a message, but it's indented further. A text that has no label is taken whole.
-fn find_message(error_text: Str) -> List<Token> {
-  lines = error_text.lines()
-  labeled = lines.filter_map(line => from_label(line))
-  if labeled.min_by(line => (line.is_warning, line.indent)) is some(first) { return first.message }
-
-  lines.flat_map(line => without_location(tokens.split(line)))
-}
-
-fn from_label(line: Str) -> Labeled? {
-  parts = tokens.split(line)
-  for at in 0..parts.size {
-    if is_label(parts[at..]) {
-      return Labeled {
-        is_warning: is_word(parts[at], ["warning"]),
-        indent: line.size - line.trim_start().size,
-        message: copy parts[at..],
-      }
-    }
-  }
-
-  none
-}
-
-fn is_label(parts: [Token]) -> Bool {
-  :word(word) = parts[0] else return false
-  is_keyword = is_word(parts[0], ["error", "warning"])
-  match parts[1..] {
-    [] => tokens.is_error_class(word) and not is_keyword
-    [:mark(':'), ..] => is_keyword or tokens.is_error_class(word)
-    // "error[E0425]", "error CS0103:"
-    [:mark('['), :name, ..] | [:name, :mark(':'), ..] => is_keyword
-    else => false
-  }
-}
-
-// Drops a start such as "./main.go:5:2:".
-fn without_location(parts: [Token]) -> List<Token> {
-  if parts.find_where(part => part is :word(_)) is some(at) { copy parts[at..] } else { [] }
 }
 
 // A compiler only adds "Did you mean …" for some students.
@@ -87,22 +43,9 @@ fn without_bare_names(message: [Token]) -> List<Token> {
       or (rest.is_empty()
         and at >= 2
         and message[at - 1] is :mark(':')
-        and not is_label(message[at - 2..]))
+        and not messages.is_label(message[at - 2..]))
     if is_name and message[at] is :word(_) { Token.name } else { message[at] }
   })
-}
-
-fn is_word(token: Token, choices: [Str]) -> Bool {
-  token is :word(word) and choices.any(choice => word.equals_no_case_ascii(choice))
-}
-
-fn starts_with(parts: [Token], phrase: [Str]) -> Bool {
-  if parts.size < phrase.size { return false }
-  for at, word in phrase {
-    if not is_word(parts[at], [word]) { return false }
-  }
-
-  true
 }
 
 // Puts a space before each word and name, unless it follows an opening bracket.

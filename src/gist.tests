@@ -57,6 +57,13 @@ expect stripped("  File \"a.py\", line 2\n    while busy:\nKeyboardInterrupt")
 
 expect stripped("OverflowError: overflow") == "OverflowError: overflow"
 
+// A terminal may wrap a traceback's line, and a student may underline the message.
+expect stripped("  File \"a.py\", line 2, in\nmain\n    next(it)\nStopIteration") == "StopIteration"
+expect stripped("Help!\nKeyError: 'ann'\n^^^^^^^^") == "KeyError: _"
+
+expect stripped("  File \"a.py\", line 2\nLab3Error: no marks") == "_: no marks"
+expect stripped("collect2: error: ld returned 1 exit status") == "error: ld returned _ exit status"
+
 // These have no label.
 expect stripped("./main.go:5:2: missing return") == "missing return"
 expect stripped("./main.go:2:14: undefined: total") == "undefined: _"

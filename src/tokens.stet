@@ -33,6 +33,19 @@ pub fn split(line: Str) -> List<Token> {
   tokens
 }
 
+pub fn is_word(token: Token, choices: [Str]) -> Bool {
+  token is :word(word) and choices.any(choice => word.equals_no_case_ascii(choice))
+}
+
+pub fn starts_with(parts: [Token], phrase: [Str]) -> Bool {
+  if parts.size < phrase.size { return false }
+  for at, word in phrase {
+    if not is_word(parts[at], [word]) { return false }
+  }
+
+  true
+}
+
 fn is_word_char(char: Char) -> Bool { unicode.is_letter(char) or char.is_digit() or char == '_' }
 
 // Returns the size of the quotation that `chars` begins with, including its quotes.
@@ -71,8 +84,8 @@ fn word_size(chars: [Char]) -> Int {
 }
 
 fn unquoted_token(chars: [Char], is_called: Bool) -> Token {
-  // java.lang.NullPointerException is kept, without its package.
-  last_part = chars[(chars.find_last_where(char => char == '.') else -1) + 1..]
+  // java.lang.NullPointerException is kept, without its package or its outer class.
+  last_part = chars[(chars.find_last_where(char => char is '.' | '$') else -1) + 1..]
   if last_part.size <= longest_word and is_error_class(text_of(last_part)) and not is_called {
     return :word(text_of(last_part))
   }

@@ -1,0 +1,143 @@
+// Finds the message among all that a student pasted. What's printed around it is much the same for
+// every mistake, so comparing that would group students who have nothing in common.
+import ./tokens { is_word, starts_with, Token }
+
+// Returns the first error, since later ones tend to follow from it. A text that has no error or
+// warning is taken whole.
+pub fn find(error_text: Str) -> List<Token> {
+  lines = lines_of(error_text)
+  if python_exception(lines) is some(message) { return message }
+
+  var found = List<Found>()
+  for at, line in lines {
+    if message_at(lines[at..]) is some(message) {
+      found.push(Found {
+        rank: (line.is_echo, starts_with(message, ["warning"]), line.indent),
+        message,
+      })
+    }
+  }
+
+  if found.min_by(one => one.rank) is some(first) { return first.message }
+  lines.flat_map(line => without_location(line.parts))
+}
+
+// The lowest rank is the best. Echoed source code can look like a message, but it's either
+// underlined or indented further.
+data Found { rank: (Bool, Bool, Int), message: List<Token> }
+
+// `text` is trimmed, and isn't empty.
+data Line { text: Str, parts: List<Token>, indent: Int, is_echo: Bool }
+
+fn lines_of(error_text: Str) -> List<Line> {
+  all = error_text.lines()
+  var lines = List<Line>()
+  for at, line in all {
+    if line.is_blank() { continue }
+    lines.push(Line {
+      text: line.trim(),
+      parts: tokens.split(line),
+      indent: line.size - line.trim_start().size,
+      is_echo: all.get(at + 1) is some(next) and is_underline(next),
+    })
+  }
+
+  lines
+}
+
+fn is_underline(line: Str) -> Bool {
+  line.has('^') and line.bytes.all(byte => byte is '^' | '~' | ' ' | '\t')
+}
+
+// A traceback ends with its exception, whatever that's called. Anything before it that looks like
+// an error is a test's heading, or the program's own output.
+fn python_exception(lines: [Line]) -> List<Token>? {
+  frame = try lines.find_where(line => line.text.starts_with(`File "`))
+  for line in lines[frame..] {
+    (path, detail) = line.text.cut_text(": ")
+    class = path.cut_last('.').1 else path
+    is_exception = line.indent < lines[frame].indent
+      and path.bytes.all(byte => byte.is_letter() or byte.is_digit() or byte is '.' | '_')
+      and class.get(0) is some(initial)
+      and (initial is 'A'..='Z' or detail is not none)
+    if is_exception {
+      label: Token = if class.bytes.all(byte => byte.is_letter()) { :word(class) } else { :name }
+      return [label] + tokens.split(line.text[path.size..])
+    }
+  }
+
+  none
+}
+
+// Returns the message that the first of these lines has or announces.
+fn message_at(lines: [Line]) -> List<Token>? {
+  line = try lines.first()
+  next = lines.get(1)?.parts else []
+  if from_label(line.parts) is some(message) {
+    // GHC writes "error:" on a line of its own.
+    is_heading = is_keyword(message[0]) and not message[1..].any(part => part is :word(_))
+    return if is_heading and message.last() is some(:mark(':' | ']')) {
+      message + next
+    } else {
+      message
+    }
+  }
+
+  // Rust
+  if line.text.contains(" panicked at ") and line.text.ends_with(":") { return next }
+
+  from_known_phrase(line.parts) else after_known_prefix(line.text)
+}
+
+fn from_label(parts: [Token]) -> List<Token>? {
+  for at in 0..parts.size {
+    if is_label(parts[at..]) { return copy parts[at..] }
+  }
+
+  none
+}
+
+// Whether these begin as "error: …" or "TypeError: …" does.
+pub fn is_label(parts: [Token]) -> Bool {
+  :word(word) = parts[0] else return false
+  match parts[1..] {
+    [] => tokens.is_error_class(word) and not is_keyword(parts[0])
+    // The second is Node's "TypeError [ERR_INVALID_ARG_TYPE]:".
+    [:mark(':'), ..] | [:mark('['), :name, :mark(']'), :mark(':'), ..] =>
+      is_keyword(parts[0]) or tokens.is_error_class(word)
+    // "error[E0425]", "error CS0103:"
+    [:mark('['), :name, ..] | [:name, :mark(':'), ..] => is_keyword(parts[0])
+    else => false
+  }
+}
+
+fn is_keyword(part: Token) -> Bool { is_word(part, ["error", "warning"]) }
+
+// The linker and the shell give these errors no label.
+fn from_known_phrase(parts: [Token]) -> List<Token>? {
+  for at in 0..parts.size {
+    rest = parts[at..]
+    if starts_with(rest, ["undefined", "reference"])
+        or starts_with(rest, ["multiple", "definition"])
+        or starts_with(rest, ["segmentation", "fault"]) {
+      return copy rest
+    }
+  }
+
+  none
+}
+
+// In place of a label, Go writes "./main.go:5:2: " or "panic: ", C++ "what(): ", and the linker its
+// own name. A line that ends with a colon only says where the next one's error is.
+fn after_known_prefix(line: Str) -> List<Token>? {
+  (prefix, rest) = line.cut_text(": ")
+  is_known = prefix.contains(".go:")
+    or prefix is "panic" | "what()"
+    or (prefix.cut_last('/').1 else prefix) is "ld" | "ld.exe"
+  if is_known and not line.ends_with(":") { tokens.split(try rest) } else { none }
+}
+
+// Drops a start such as "main.rb:5:".
+fn without_location(parts: [Token]) -> List<Token> {
+  if parts.find_where(part => part is :word(_)) is some(at) { copy parts[at..] } else { [] }
+}
