@@ -5,6 +5,14 @@ expect are_alike("IndexError: list index out of range", "IndexError: string inde
 expect are_alike("A.java:3: error: ';' expected", "Main.java:41: error: ';' expected")
 expect are_alike("Segmentation fault (core dumped)", "segmentation fault, core dumped")
 
+test "the same mistake matches when the compiler doesn't quote the names" {
+  expect are_alike(
+    "Sum.java:4: error: age has private access in Dog",
+    "Main.java:7: error: width has private access in Shape",
+  )
+  expect are_alike("TypeError: total is not iterable", "TypeError: items is not iterable")
+}
+
 expect not are_alike("A.java:3: error: ';' expected", "A.java:3: error: ')' expected")
 expect not are_alike("KeyError: 'ann'", "ZeroDivisionError: division by zero")
 
