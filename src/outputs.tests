@@ -177,3 +177,60 @@ test "different mistakes don't match for what's printed around them" {
     }
   }
 }
+
+// ## Stripping names
+
+// NAME and OTHER are a student's variables or functions, and TYPE is their class.
+const messages_with_names: List<Text> = [
+  "NameError: name 'NAME' is not defined",
+  "TypeError: TYPE.NAME() missing 1 required positional argument: 'OTHER'",
+  "sum.c:3:19: error: ‘NAME’ undeclared (first use in this function); did you mean ‘OTHER’?",
+  "sum.cpp:(.text+0x10): undefined reference to `TYPE::NAME()'",
+  "error[E0382]: use of moved value: `NAME`",
+  "TYPE.java:4: error: NAME has private access in TYPE",
+  "TYPE.java:4: error: NAME() has protected access in TYPE",
+  "TYPE.java:4: error: incompatible types: int cannot be converted to TYPE",
+  "TYPE.java:4: error: incompatible types: TYPE cannot be converted to int",
+  "TYPE.java:4: error: incompatible types: TYPE[] cannot be converted to int",
+  "TYPE.java:4: error: TYPE is not abstract and does not override abstract method NAME() in TYPE",
+  "TYPE.java:4: error: TYPE is abstract; cannot be instantiated",
+  "TYPE.java:4: error: package NAME does not exist",
+  "TYPE.java:4: error: array required, but TYPE found",
+  "TYPE.java:4: error: constructor TYPE in class TYPE cannot be applied to given types;",
+  "TYPE.java:4: error: non-static variable NAME cannot be referenced from a static context",
+  "TYPE.java:4: error: NAME(int) in TYPE cannot override NAME(int) in TYPE",
+  "TYPE.java:4: error: no suitable method found for NAME(int)",
+  "TYPE.java:4: error: duplicate class: TYPE",
+  "ReferenceError: NAME is not defined",
+  "TypeError: NAME is not a function",
+  "TypeError: NAME is not iterable",
+  "./sum.go:4:1: undefined: NAME",
+  "./sum.go:4:1: declared and not used: NAME",
+  "./sum.go:4:1: NAME declared and not used",
+  "./sum.go:4:1: NAME declared but not used",
+  "./sum.go:5:5: NAME redeclared in this block",
+  "./sum.go:4:1: not enough arguments in call to NAME",
+  "./sum.go:5:14: cannot use NAME (variable of type int) as string value in variable declaration",
+  "./sum.go:5:14: cannot use NAME (variable of struct type TYPE) as TYPE value in argument to OTHER",
+  "./sum.go:5:3: NAME.OTHER undefined (type TYPE has no field or method OTHER)",
+]
+
+// These look like prose, so only the words around them show that they're names.
+type PlainName = total | items | count | list | x
+
+fn with_names(message: Str, name: Str, other: Str, class: Str) -> Text {
+  message.replace("NAME", name).replace("OTHER", other).replace("TYPE", class)
+}
+
+test "a mistake has the same gist whatever its student's names are" (
+  name: PlainName,
+  other: PlainName,
+  class: PlainName,
+) {
+  capitalized = class.name.first_bytes(1).upper_ascii() + class.name[1..]
+  for message in messages_with_names {
+    plain = gist.of(with_names(message, name.name, other.name, capitalized))
+    expect plain == gist.of(with_names(message, "my_name", "my_other", "MyClass"))
+    expect plain.words.size > 0
+  }
+}
