@@ -34,18 +34,72 @@ fn without_suggestion(message: [Token]) -> List<Token> {
 }
 
 // Java, JavaScript and Go don't quote names, so a plain one is known only by the words around it.
+// Each `_` here is a name.
+const phrases_with_names: List<List<Token>> = [
+  // Java
+  "variable _",
+  "method _",
+  "class _",
+  "constructor _",
+  "package _ does not exist",
+  "_ has private access",
+  "_ has protected access",
+  "access in _",
+  "_ cannot be converted to _",
+  "_[] cannot be converted",
+  "] cannot be converted to _",
+  "_ is abstract",
+  "_ is not abstract",
+  "but _ found",
+  ") in _",
+  // JavaScript
+  "_ is not defined",
+  "_ is not a",
+  ": _ is not iterable",
+  // Go
+  "_ declared and not used",
+  "_ declared but not used",
+  "_ redeclared",
+  "cannot use _ (",
+  ") as _ value",
+  "type _)",
+  "type _ has no field",
+  "in call to _",
+  "in argument to _",
+].map(phrase => tokens.split(phrase))
+
 fn without_bare_names(message: [Token]) -> List<Token> {
-  List.filled_by(message.size, at => {
-    rest = message[at + 1..]
-    is_name = (at > 0 and is_word(message[at - 1], ["variable", "method", "class", "constructor"]))
-      or starts_with(rest, ["is", "not", "defined"])
-      or starts_with(rest, ["is", "not", "a"])
-      or (rest.is_empty()
-        and at >= 2
-        and message[at - 1] is :mark(':')
-        and not messages.is_label(message[at - 2..]))
-    if is_name and message[at] is :word(_) { Token.name } else { message[at] }
-  })
+  var stripped: List<Token> = copy message
+  for start in 0..message.size {
+    for phrase in phrases_with_names {
+      if not begins_as(message[start..], phrase) { continue }
+      for at, part in phrase {
+        if part is :name { stripped[start + at] = :name }
+      }
+    }
+  }
+
+  // As in "undefined: total", but not "OverflowError: overflow".
+  if message is [.., _, :mark(':'), :word(_)] and not messages.is_label(message.last_items(3)) {
+    stripped[message.size - 1] = :name
+  }
+
+  stripped
+}
+
+fn begins_as(parts: [Token], phrase: [Token]) -> Bool {
+  if parts.size < phrase.size { return false }
+  for at, wanted in phrase {
+    fits = match wanted {
+      :name => parts[at] is not :mark(_)
+      :word(word) => is_word(parts[at], [word])
+      :mark(_) => parts[at] == wanted
+    }
+
+    if not fits { return false }
+  }
+
+  true
 }
 
 // Puts a space before each word and name, unless it follows an opening bracket.
