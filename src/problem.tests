@@ -21,6 +21,12 @@ expect not are_alike(
   "TypeError: 'int' object is not iterable",
 )
 
+test "in C, a missing semicolon matches another, and not a missing bracket" {
+  semicolon = "sum.c:3:28: error: expected ‘;’ before ‘}’ token"
+  expect not are_alike(semicolon, "sum.c:3:40: error: expected ‘)’ before ‘;’ token")
+  expect are_alike(semicolon, "sum.c:5:3: error: expected ‘;’ before ‘return’")
+}
+
 // Seven words of ten are enough, and seven of eleven aren't.
 expect are_alike("a b c d e f g h i", "a b c d e f g j")
 expect not are_alike("a b c d e f g h i", "a b c d e f g j k")
