@@ -234,3 +234,29 @@ test "a mistake has the same gist whatever its student's names are" (
     expect plain.words.size > 0
   }
 }
+
+const missing_parts: List<Text> = ["‘;’", "‘)’", "‘]’", "expression"]
+
+const next_parts: List<Text> = [
+  "‘return’",
+  "‘}’ token",
+  "‘;’ token",
+  "‘\{’ token",
+  "numeric constant",
+  "string constant",
+]
+
+fn syntax_error(missing: Str, next: Str) -> Problem {
+  Problem("3", "sum.c:3:28: error: expected {missing} before {next}")
+}
+
+test "GCC's syntax errors match just if the same thing is missing, whatever code comes next" {
+  (one, other) =
+    (missing_parts[each(0..missing_parts.size)], missing_parts[each(0..missing_parts.size)])
+  for ones_next in next_parts {
+    for others_next in next_parts {
+      expect syntax_error(one, ones_next).matches(syntax_error(other, others_next))
+        == (one == other)
+    }
+  }
+}
