@@ -25,7 +25,7 @@ SPEC.md leaves these open. Each has the answer that the program follows until th
 
 ## Other rules
 - Only the first error in a text is compared, or the first warning if it has no error. A Python traceback's exception goes ahead of anything that's printed before it. An error is known by a label such as `error:` or `TypeError:`, or by the usual layouts of Python, Go, Rust, C, C++ and the linker. Any other text is compared whole. In each case, just its first 100 words and marks count.
-- Quoted text, numbers, paths and words that look like code are stripped. Quoted punctuation such as `';'` is kept. A plain name without quotes is only recognized in the usual phrases of Java, JavaScript and Go, which src/gist.stet lists. One in a student's own sentence stays.
+- Quoted text, numbers, paths and words that look like code are stripped. Quoted punctuation such as `';'` is kept, unless it's the code that follows GCC's "expected … before". A plain name without quotes is only recognized in the usual phrases of Java, JavaScript and Go, which src/gist.stet lists. One in a student's own sentence stays.
 - Two problems match if at least 70% of their remaining words are shared. An error with no words left matches nothing. Case is ignored, in the exercise too.
 - A group's members each match its first student, and needn't match each other.
 - A visit's length is rounded up to whole minutes, and is at least 1. Whoever finishes it may give a shorter length, down to 0, but not a longer one.

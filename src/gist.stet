@@ -12,7 +12,7 @@ const most_tokens = 100
 pub data Gist { text: Text, words: Set<Text> }
 
 pub fn of(error_text: Str) -> Gist {
-  message = without_suggestion(messages.find(error_text))
+  message = without_next_code(without_suggestion(messages.find(error_text)))
   stripped = without_bare_names(message.first_items(most_tokens))
   var words = Set<Text>()
   for token in stripped {
@@ -28,6 +28,17 @@ fn without_suggestion(message: [Token]) -> List<Token> {
     if starts_with(message[at..], ["did", "you", "mean"]) and message[at - 1] is :mark(_) {
       return copy message[..at - 1]
     }
+  }
+
+  copy message
+}
+
+// In GCC's "error: expected ';' before '}' token", the mistake is the ';'. What follows "before" is
+// just the student's next piece of code.
+fn without_next_code(message: [Token]) -> List<Token> {
+  if begins_as(message, tokens.split("error: expected"))
+      and message.find_where(part => is_word(part, ["before"])) is some(at) {
+    return message[..at + 1] + [Token.name]
   }
 
   copy message
