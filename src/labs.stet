@@ -53,7 +53,7 @@ fn open(caller: Instructor, request: Request, new: NewLab) -> Response {
 fn close(caller: Instructor, request: Request, id: Str) -> Response {
   database.write(request, caller, (state, tx) => {
     var lab = error.found(state.labs.get(id))
-    if lab.closed_at is not none {
+    if state.open_lab != id {
       fail error.conflict("That lab is closed.", code: "lab_closed")
     }
 

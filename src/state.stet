@@ -106,6 +106,18 @@ pub State is saved_state.Stored {
     kept_stays_closed = tx.keeps_rule("a closed lab is never opened again", stays_closed)
     proved require kept_stays_closed
 
+    shows_if_open = labs.all_changes(before.labs, (id, _, now) => {
+      now is some(lab) and (lab.closed_at is none) == (open_lab == id)
+    })
+
+    shows_closing = open_lab == before.open_lab
+      or not (before.open_lab is some(id) and labs.get(id)?.closed_at is none)
+    kept_shows_if_open = tx.keeps_rule(
+      "a lab is kept, and is open just until it has a closing time",
+      shows_if_open and shows_closing,
+    )
+    proved require kept_shows_if_open
+
     in_open_lab = tickets.all_changes(before.tickets, ((lab, _, _), _, _) => before.open_lab == lab)
     kept_in_open_lab = tx.keeps_rule("a closed lab's tickets don't change", in_open_lab)
     proved require kept_in_open_lab

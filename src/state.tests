@@ -59,6 +59,27 @@ test "a closed lab is never opened again" {
     == "a closed lab is never opened again"
 }
 
+fn give_closing_time(edit state: State) {
+  expect state.labs.update("monday", lab => lab.closed_at = Moment.epoch())
+}
+
+test "a lab is kept, and is open just until it has a closing time" {
+  closing = broken_by(monday(), "ida", instructor_role, state => {
+    give_closing_time(edit state)
+    state.open_lab = none
+  })
+
+  expect closing is none
+  broken = broken_by(monday(), "ida", instructor_role, state => match each(0..4) {
+    0 => give_closing_time(edit state)
+    1 => state.open_lab = none
+    2 => state.labs.remove("monday")
+    else => state.labs.put("tuesday", Lab { title: "Tuesday", opened_at: Moment.epoch() })
+  })
+
+  expect broken == "a lab is kept, and is open just until it has a closing time"
+}
+
 test "a closed lab's tickets don't change" {
   closed = State { ..monday(), open_lab: none }
   expect broken_by(closed, "ann", 0, withdraw_ann) == "a closed lab's tickets don't change"
