@@ -40,6 +40,12 @@ fn report_on(state: State, id: Str, lab: Lab) -> Report {
     result.problems[at - 1].minutes >= result.problems[at].minutes
   }
 
+  claim every at in 1..result.problems.size {
+    if result.problems[at - 1].minutes == result.problems[at].minutes {
+      result.problems[at - 1].students >= result.problems[at].students
+    }
+  }
+
   visits = state.visits_in(id)
   finished = visits.count(row => not row.1.is_under_way())
   minutes = visits.sum(row => row.1.minutes else 0)
