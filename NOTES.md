@@ -10,7 +10,11 @@ SPEC.md leaves these open. Each has the answer that the program follows until th
 - **Does the same error in two exercises match?** No, since the assistant would have to explain two programs.
 - **Can two labs run at once?** No. Run a server for each room.
 - **May a student work out how large their group was?** Yes. Their ticket shows their share of the visit's minutes, and an odd minute hints at who had had less help. It shows nothing else about the others.
-- **Who counts as a student?** Anyone who can reach the server and signs up. There is no class list, so a second account starts again at 0 minutes.
+- **Who counts as a student?** Anyone who can reach the server and signs up. There is no class list, so a second account starts again at 0 minutes. Worse, one person with 50 accounts can use up a lab's 5,000 tickets in seconds, and then nobody can ask for help until the instructor opens another lab. No route disables an account. A class list or a code for joining would stop both.
+- **May an assistant be sent to their own ticket?** Yes, if they've asked for help too, and they may finish that visit with 0 minutes. The alternative is to pass over it, or to refuse tickets from staff.
+- **Can a waiting student say that they're unstuck, or switch to private help?** No. They can only withdraw, which the report counts as withdrawn, and a new private ticket starts a new waiting time.
+- **Is an exception class that a student wrote a name to strip?** Not if it's just letters, since an exercise usually sets it and it may be all that the error says. So students who call theirs different things may not be grouped.
+- **Should an option that's sent in the wrong place be refused?** It's ignored. `POST /tickets?private=true` makes a ticket that can be grouped, and finishing a visit with `{"minutes": 5}` as its body, or with a misspelled `?minutes=`, charges its whole length for good. Each reply shows what was saved.
 
 ## Rules that must always hold
 1. If I ask for private help, I'm never put in a group.
