@@ -337,6 +337,48 @@ test "help in an earlier lab doesn't count" {
   })
 }
 
+// ## Options in the wrong place
+
+// A ticket's body, without its closing brace.
+const ticket_fields = `{"seat":"A1","exercise":"1","error":"KeyError: 'ann'"`
+
+fn is_refusal_of(reply: Reply, option: Str) -> Bool {
+  reply.status() == 400 and reply.text_at("message").contains(option)
+}
+
+test "asking for private help in the query is refused, and in the body it's granted" {
+  with_lab(() => {
+    (tom, ann, bo) = (assistant("tom"), sign_up("ann"), sign_up("bo"))
+    expect is_refusal_of(ann.post("/tickets?private=true", ticket_fields + "}"), "private")
+    expect ann.get("/tickets").int_at("tickets.size") == 0
+    expect tom.get("/queue").int_at("queue.size") == 0
+
+    anns = ann.post("/tickets", ticket_fields + `,"private":true}`)
+    expect anns.status() == 201 and bo.post("/tickets", ticket_fields + "}").status() == 201
+    visit = tom.post("/visits", "")
+    expect visit.int_at("tickets.size") == 1 and visit.text_at("tickets.0.id") == anns.text_at("id")
+  })
+}
+
+test "a visit doesn't finish if its minutes are misplaced or misspelled" {
+  with_lab(() => {
+    (tom, ann) = (assistant("tom"), sign_up("ann"))
+    _ = ask(ann, "A1")
+    visit = tom.post("/visits", "")
+    expect is_refusal_of(finish(tom, visit, body: `{"minutes": 0}`), "minutes")
+    expect is_refusal_of(finish(tom, visit, "?minute=0"), "minute")
+    expect is_refusal_of(finish(tom, visit, "?minutes=0&note=x"), "note")
+    expect tom.get("/visits").int_at("visits.size") == 1
+    tickets = ann.get("/tickets")
+    expect tickets.text_at("tickets.0.status") == "being_helped"
+    expect tickets.int_at("tickets.0.minutes") == 0
+
+    finished = finish(tom, visit, "?minutes=0", "\{}")
+    expect finished.status() == 200
+    expect finished.int_at("minutes") == 0 and finished.json_at("shares") == "[0]"
+  })
+}
+
 // ## The report
 
 test "the report ranks a lab's problems by their minutes, and outlasts the lab" {

@@ -43,8 +43,8 @@ pub fn seats(reply: Reply, list: Str) -> Text {
   List.filled_by(reply.int_at("{list}.size"), at => reply.text_at("{list}.{at}.seat")).join(" ")
 }
 
-pub fn finish(helper: TestClient, visit: Reply, query: Str = "") -> Reply {
-  helper.post("/visits/{visit.text_at("id")}/finish{query}", "")
+pub fn finish(helper: TestClient, visit: Reply, query: Str = "", body: Str = "") -> Reply {
+  helper.post("/visits/{visit.text_at("id")}/finish{query}", body)
 }
 
 pub fn answer(student: TestClient, ticket: Reply, unstuck: Bool) -> Reply {
