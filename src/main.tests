@@ -379,6 +379,77 @@ test "a visit doesn't finish if its minutes are misplaced or misspelled" {
   })
 }
 
+// Ways to write an option's name, of which only the first is right everywhere.
+fn spellings(name: Str) -> List<Text> {
+  escaped = "%{Int(name[0]).hex(2)}{name[1..]}"
+  [name, escaped, name.upper_ascii(), name[..name.size - 1], "{name}[]", "is_{name}", ""]
+}
+
+// Ways to send an option, as a query and a body. `open_body` is the JSON that the route needs,
+// without its closing brace.
+fn placements(open_body: Str, name: Str, value: Str) -> List<(Text, Text)> {
+  comma = if open_body == "\{" { "" } else { "," }
+  [
+    ("?{name}={value}", "{open_body}}"),
+    ("?&{name}={value}&", "{open_body}}"),
+    ("?{name}", "{open_body}}"),
+    ("?a=b;{name}={value}", "{open_body}}"),
+    ("", "{open_body}{comma}\"{name}\":{value}}"),
+    ("", "{open_body}{comma}\"options\":\{\"{name}\":{value}}}"),
+    ("", "{name}={value}"),
+    ("", value),
+  ]
+}
+
+test "however I ask for a private ticket, I get one or am refused" {
+  with_lab(() => {
+    ann = sign_up("ann")
+    for name in spellings("private") {
+      for (query, body) in placements(ticket_fields, name, "true") {
+        before = ann.get("/tickets").body
+        reply = ann.post("/tickets{query}", body)
+        if reply.status() == 400 {
+          expect ann.get("/tickets").body == before
+        } else {
+          expect reply.status() == 201 and reply.json_at("private") == "true"
+          expect ann.post("/tickets/{reply.text_at("id")}/withdraw", "").status() == 200
+        }
+      }
+    }
+  })
+}
+
+test "if I ask for private help as I say that I'm still stuck, I'm refused" {
+  with_lab(() => {
+    (ida, ann) = (instructor(), sign_up("ann"))
+    path = "/tickets/{ask(ann, "A1").text_at("id")}/answer"
+    _ = finish(ida, ida.post("/visits", ""))
+    expect is_refusal_of(ann.post("{path}?private=true", `{"unstuck":false}`), "private")
+    expect is_refusal_of(ann.post(path, `{"unstuck":false,"private":true}`), "private")
+    expect ann.get("/tickets").text_at("tickets.0.status") == "visited"
+  })
+}
+
+test "however I give a visit's length, that's what it charges, or it stays under way" {
+  with_lab(() => {
+    (tom, ann) = (assistant("tom"), sign_up("ann"))
+    ticket = ask(ann, "A1")
+    var visit = tom.post("/visits", "")
+    for name in spellings("minutes") {
+      for (query, body) in placements("\{", name, "0") {
+        reply = finish(tom, visit, query, body)
+        if reply.status() == 400 {
+          expect tom.get("/visits").json_at("visits") == "[{visit.body}]"
+        } else {
+          expect reply.status() == 200 and reply.int_at("minutes") == 0
+          _ = answer(ann, ticket, unstuck: false)
+          visit = tom.post("/visits", "")
+        }
+      }
+    }
+  })
+}
+
 // ## The report
 
 test "the report ranks a lab's problems by their minutes, and outlasts the lab" {
