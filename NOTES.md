@@ -4,7 +4,7 @@
 None.
 
 ## Rules that must always hold
-1. If I ask for private help, I'm never put in a group.
+1. If I ask for private help, I either get a private ticket or am told that my request was refused. With one, I'm never put in a group.
 2. The next visit goes to whoever has had the least help, and among those, to whoever has waited longest.
 3. I'm only grouped with a student whose problem matches mine, and I'm not left out of their group while it has room.
 4. If I'm still stuck after a visit, I'm back in the queue with my original waiting time.
@@ -23,6 +23,7 @@ None.
 - A group has up to six members. They each match its first student, and needn't match each other.
 - An assistant who has asked for help may be sent to their own ticket, and may finish that visit with 0 minutes.
 - A visit's length is rounded up to whole minutes, and is at least 1. Whoever finishes it may give a shorter length, down to 0, but not a longer one.
+- `POST /tickets` takes no query parameter, and an answer refuses `private`. Finishing a visit takes only `minutes`, in the query, and a body that's empty or `{}`. Any other option there is 400, with a message that names it, and changes nothing.
 - Minutes that don't divide evenly go to the members who had the least help when the visit began.
 - A student may work out how large their group was, since their ticket shows their share of the minutes, and an odd minute hints at who had had less help. It shows nothing else about the others.
 - Everyone starts each lab at 0 minutes, and a student's minutes count across all of their tickets in it. A new ticket starts a new waiting time.

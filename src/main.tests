@@ -389,7 +389,7 @@ fn spellings(name: Str) -> List<Text> {
 // without its closing brace.
 fn placements(open_body: Str, name: Str, value: Str) -> List<(Text, Text)> {
   comma = if open_body == "\{" { "" } else { "," }
-  [
+  all: List<(Text, Text)> = [
     ("?{name}={value}", "{open_body}}"),
     ("?&{name}={value}&", "{open_body}}"),
     ("?{name}", "{open_body}}"),
@@ -399,6 +399,15 @@ fn placements(open_body: Str, name: Str, value: Str) -> List<(Text, Text)> {
     ("", "{name}={value}"),
     ("", value),
   ]
+  all.filter(((query, _)) => query != "?")
+}
+
+test "an empty query has no option to refuse" {
+  with_lab(() => {
+    ida = instructor()
+    expect sign_up("ann").post("/tickets?", ticket_fields + "}").status() == 201
+    expect finish(ida, ida.post("/visits", ""), "?", "\{ }\n").status() == 200
+  })
 }
 
 test "however I ask for a private ticket, I get one or am refused" {

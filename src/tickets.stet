@@ -6,6 +6,7 @@ import json { Json }
 import server/http { Created, Reply, Request, Response }
 import server/verbs { Verbs }
 import ./access { Student }
+import ./options
 import ./problem { Problem }
 import ./state { database, State, TicketRow }
 import ./ticket { Answer, ErrorText, Label, Status, Ticket }
@@ -62,6 +63,7 @@ fn newest_first(rows: [TicketRow]) -> List<TicketView> {
 data NewTicket is Json { seat: Label, exercise: Label, error: ErrorText, private: Bool = false }
 
 fn ask(caller: Student, request: Request, new: NewTicket) -> Response {
+  options.check_query(request)
   problem = Frozen.of(Problem(new.exercise, new.error))
   database.write(request, caller, (state, tx) => {
     lab = state.require_open_lab()
@@ -88,6 +90,11 @@ fn ask(caller: Student, request: Request, new: NewTicket) -> Response {
 data Outcome is Json { unstuck: Bool }
 
 fn answer(caller: Student, request: Request, id: Str, outcome: Outcome) -> Response {
+  // Ignoring this would put a student who is still stuck back among those who may be grouped.
+  if options.in_query(request).has("private") {
+    fail options.refusal("private", "is only taken in a new ticket's body")
+  }
+
   save_answer(caller, request, id, if outcome.unstuck { :unstuck } else { :still_stuck })
 }
 

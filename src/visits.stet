@@ -5,6 +5,7 @@ import server/http { Created, Reply, Request, Response }
 import server/verbs { Verbs }
 import ./access { Assistant }
 import ./minutes
+import ./options
 import ./queue
 import ./state { database, is_charged, minutes_charged, State, Visit }
 import ./ticket { TicketKey }
@@ -86,7 +87,15 @@ fn start(by: Assistant, request: Request) -> Response {
 data Correction { minutes: Size? }
 Correction is http.Query { null_is_none = false }
 
-fn finish(by: Assistant, request: Request, id: Str, correction: Correction) -> Response {
+fn finish(
+  by: Assistant,
+  request: Request,
+  id: Str,
+  correction: Correction,
+  body: http.TextBody,
+) -> Response {
+  options.check_query(request, allowed: ["minutes"])
+  options.check_no_body(body)
   database.write(request, by.caller, (state, tx) => {
     lab = state.require_open_lab()
     visit = error.found(state.visits.get((lab, id)))
