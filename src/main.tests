@@ -210,6 +210,24 @@ test "students whose unit tests fail for different reasons are helped and report
   })
 }
 
+test "C students who each forgot a semicolon are helped and reported together" {
+  with_server(() => {
+    (ida, tom) = (instructor(), assistant("tom"))
+    lab = open_lab(ida)
+    _ = ask(sign_up("ann"), "A1", "a.c:3:2: error: expected ‘,’ or ‘;’ before ‘return’")
+    _ = ask(sign_up("bo"), "B2", "b.c:3:7: error: expected ‘;’ before ‘}’ token")
+    _ = ask(sign_up("cy"), "C3", "c.c:4:9: error: expected ‘)’ before ‘;’ token")
+    visit = tom.post("/visits", "")
+    expect seats(visit, "tickets") == "A1 B2"
+    _ = finish(tom, visit)
+    expect seats(tom.post("/visits", ""), "tickets") == "C3"
+
+    report = ida.get("/labs/{lab}/report")
+    expect report.int_at("problems.size") == 2
+    expect report.int_at("problems.0.students") == 2 and report.int_at("problems.1.students") == 1
+  })
+}
+
 test "of two assistants who ask at once, only one is sent to a student" {
   with_lab(() => {
     assistants = [assistant("tom"), assistant("uma")]
