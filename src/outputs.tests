@@ -235,7 +235,22 @@ test "a mistake has the same gist whatever its student's names are" (
   }
 }
 
-const missing_parts: List<Text> = ["‘;’", "‘)’", "‘]’", "expression"]
+// What GCC says that it expected, for each thing that can be missing.
+const missing_parts: List<List<Text>> = [
+  [
+    "‘;’",                                      // x = 5
+    "‘,’ or ‘;’",                               // int x = 5
+    "',' or ';'",                               // the same, in the C locale
+    "‘=’, ‘,’, ‘;’, ‘asm’ or ‘__attribute__’",  // int x
+    "‘:’, ‘,’, ‘;’, ‘}’ or ‘__attribute__’",    // struct point { int x
+    "‘;’, identifier or ‘(’",                   // struct point { int x; }
+  ],
+  ["‘)’"],
+  ["‘]’"],
+  ["expression"],
+  ["‘;’, ‘,’ or ‘)’"],  // int f(int x
+  ["‘,’ or ‘}’"],       // enum color { RED
+]
 
 const next_parts: List<Text> = [
   "‘return’",
@@ -253,9 +268,11 @@ fn syntax_error(missing: Str, next: Str) -> Problem {
 test "GCC's syntax errors match just if the same thing is missing, whatever code comes next" {
   (one, other) =
     (missing_parts[each(0..missing_parts.size)], missing_parts[each(0..missing_parts.size)])
+  (ones_wording, others_wording) = (one[each(0..one.size)], other[each(0..other.size)])
   for ones_next in next_parts {
     for others_next in next_parts {
-      expect syntax_error(one, ones_next).matches(syntax_error(other, others_next))
+      expect syntax_error(ones_wording, ones_next)
+          .matches(syntax_error(others_wording, others_next))
         == (one == other)
     }
   }
