@@ -18,6 +18,7 @@ None.
 ## Other rules
 - Only the first error in a text is compared, or the first warning if it has no error. A Python traceback's exception goes ahead of anything that's printed before it. An error is known by a label such as `error:` or `TypeError:`, or by the usual layouts of Python, Go, Rust, C, C++ and the linker. Any other text is compared whole. In each case, just its first 100 words and marks count.
 - Quoted text, numbers, paths and words that look like code are stripped. Quoted punctuation such as `';'` is kept, unless it's the code that follows GCC's "expected … before". A plain name without quotes is only recognized in the usual phrases of Java, JavaScript and Go, which src/gist.stet lists. One in a student's own sentence stays.
+- If GCC's "expected … before" lists several choices, with `';'` among them and not `')'`, it counts as `expected ';'`.
 - An exception class that a student wrote is kept if it's just letters, so students who call theirs different things may not be grouped.
 - Two problems match if they're in the same exercise, and at least 70% of their remaining words are shared. An error with no words left matches nothing. Case is ignored, in the exercise too.
 - A group has up to six members. They each match its first student, and needn't match each other.

@@ -12,7 +12,7 @@ const most_tokens = 100
 pub data Gist { text: Text, words: Set<Text> }
 
 pub fn of(error_text: Str) -> Gist {
-  message = without_next_code(without_suggestion(messages.find(error_text)))
+  message = just_missing_part(without_suggestion(messages.find(error_text)))
   stripped = without_bare_names(message.first_items(most_tokens))
   var words = Set<Text>()
   for token in stripped {
@@ -33,15 +33,19 @@ fn without_suggestion(message: [Token]) -> List<Token> {
   copy message
 }
 
-// In GCC's "error: expected ';' before '}' token", the mistake is the ';'. What follows "before" is
-// just the student's next piece of code.
-fn without_next_code(message: [Token]) -> List<Token> {
-  if begins_as(message, tokens.split("error: expected"))
-      and message.find_where(part => is_word(part, ["before"])) is some(at) {
-    return message[..at + 1] + [Token.name]
-  }
+const gcc_expected: List<Token> = tokens.split("error: expected")
 
-  copy message
+// In GCC's "error: expected ',' or ';' before '}' token", the mistake is the ';'. The other choices
+// depend on the kind of statement, and what follows "before" is the student's next piece of code.
+fn just_missing_part(message: [Token]) -> List<Token> {
+  if not begins_as(message, gcc_expected) { return copy message }
+  before = message.find_where(part => is_word(part, ["before"])) else return copy message
+  choices = message[gcc_expected.size..before]
+
+  // "';', ',' or ')'" is about a list of parameters, where a semicolon isn't what's missing.
+  lacks_semicolon = choices.has(:word("';'")) and not choices.has(:word("')'"))
+  missing: List<Token> = if lacks_semicolon { [:word("';'")] } else { copy choices }
+  message[..gcc_expected.size] + missing + [message[before], Token.name]
 }
 
 // Java, JavaScript and Go don't quote names, so a plain one is known only by the words around it.
