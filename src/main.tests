@@ -123,6 +123,7 @@ test "a blank, oversized or misspelled field is refused" {
     expect ask(ann, " ").text_at("field") == "seat"
     expect ask(ann, "A1", "").text_at("field") == "error"
     expect ask(ann, "A1", "e".repeat(10_001)).text_at("field") == "error"
+    expect ask(ann, "A1", "e" + "\u{1b}[0m".repeat(2_500)).text_at("field") == "error"
 
     // Ignoring this would put a student who wanted private help in a group.
     misspelled = `{"seat":"A1","exercise":"3","error":"KeyError","privat":true}`
@@ -225,6 +226,30 @@ test "C students who each forgot a semicolon are helped and reported together" {
     report = ida.get("/labs/{lab}/report")
     expect report.int_at("problems.size") == 2
     expect report.int_at("problems.0.students") == 2 and report.int_at("problems.1.students") == 1
+  })
+}
+
+test "an error in color is grouped with the same one without, and is kept as it was sent" {
+  samples = [
+    (
+      "ESC[1;35mNameErrorESC[0m: ESC[35mname 'x' is not definedESC[0m",
+      "NameError: name 'n' is not defined",
+      "NameError: name _ is not defined",
+    ),
+    (
+      "ESC[01mESC[Kb.c:3:7:ESC[mESC[K ESC[01;31mESC[Kerror: ESC[mESC[Kexpected "
+        + "‘ESC[01mESC[K;ESC[mESC[K’ before ‘ESC[01mESC[KreturnESC[mESC[K’",
+      "b.c:9:2: error: expected ‘;’ before ‘return’",
+      "error: expected ';' before _",
+    ),
+  ]
+  (sample, plain, problem) = samples[each(0..samples.size)]
+  colored = sample.replace("ESC", "\u{1b}")
+  with_lab(() => {
+    (anns, bos) = (ask(sign_up("ann"), "A1", colored), ask(sign_up("bo"), "B2", plain))
+    expect anns.text_at("problem") == problem and bos.text_at("problem") == problem
+    expect anns.text_at("error") == colored
+    expect seats(assistant("tom").post("/visits", ""), "tickets") == "A1 B2"
   })
 }
 
