@@ -13,9 +13,12 @@ None.
 7. No other student can see my ticket, answer for me or take me out of the queue.
 8. My ticket stays as I sent it, and once I'm unstuck or have withdrawn, it's never reopened.
 9. The report counts each ticket once, and its lines add up to its total minutes.
-10. While there's a class list, nobody who's off it can make a ticket.
+10. Color codes never change who I'm grouped with.
+11. While there's a class list, nobody who's off it can make a ticket.
 
 ## Other rules
+- A terminal code is left out of the exercise as well as the error when problems are compared. The ticket keeps both as they were sent, and their limits count the codes. So an error that has nothing else is accepted, and matches nothing.
+- A ticket keeps the problem that it was saved with, even if a later version would strip its error differently.
 - Only the first error in a text is compared, or the first warning if it has no error. A Python traceback's exception goes ahead of anything that's printed before it. An error is known by a label such as `error:` or `TypeError:`, or by the usual layouts of Python, Go, Rust, C, C++ and the linker. Any other text is compared whole. In each case, just its first 100 words and marks count.
 - Quoted text, numbers, paths and words that look like code are stripped. Quoted punctuation such as `';'` is kept, unless it's the code that follows GCC's "expected … before". A plain name without quotes is only recognized in the usual phrases of Java, JavaScript and Go, which src/gist.stet lists. One in a student's own sentence stays.
 - If GCC's "expected … before" lists several choices, with `';'` among them and not `')'`, it counts as `expected ';'`.

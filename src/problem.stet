@@ -1,12 +1,16 @@
 // What a student is stuck on, and whether two students are stuck on the same thing.
 import unicode
 import ./gist { Gist }
+import ./terminal
 
 // `exercise` is in lower case, since students type it.
 pub data Problem { exercise: Text, gist: Gist }
 
 pub fn Problem.new(exercise: Str, error_text: Str) -> Problem {
-  Problem { exercise: unicode.name_key(exercise), gist: gist.of(error_text) }
+  Problem {
+    exercise: unicode.name_key(terminal.without_codes(exercise)),
+    gist: gist.of(terminal.without_codes(error_text)),
+  }
 }
 
 // Problems match if they're in the same exercise, and at least 70% of the words that are in either
