@@ -11,6 +11,7 @@ import server/members
 import server/saved_state
 import ./access { instructor_role }
 import ./accounts
+import ./class
 import ./labs
 import ./privacy
 import ./queue
@@ -21,6 +22,7 @@ import ./visits
 
 fn add_routes(edit router: http.Router<Text>) {
   accounts.add_routes(edit router)
+  class.add_routes(edit router)
   labs.add_routes(edit router)
   tickets.add_routes(edit router)
   queue.add_routes(edit router)

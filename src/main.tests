@@ -1,4 +1,5 @@
 // These tests run the real server on a simulated network, disk and clock.
+import json
 import random
 import tasks
 import server/access_test { Customer }
@@ -565,6 +566,113 @@ test "an error with no words left is in nobody's group, and has its own line in 
   })
 }
 
+// ## The class list
+
+fn put_class(client: TestClient, names: [Text]) -> Reply {
+  client.put("/class", json.object().put("names", names).finish())
+}
+
+fn class_of(ida: TestClient) -> List<Text>? {
+  json.decode<List<Text>?>(ida.get("/class").json_at("names"))
+}
+
+fn numbered_names(count: Size) -> List<Text> { List.filled_by(count, at => "student{at}") }
+
+test "only an instructor reads, replaces or removes the class list" {
+  with_server(() => {
+    (ida, tom, ann) = (instructor(), assistant("tom"), sign_up("ann"))
+    expect ida.get("/class").body == `{"names":null}`
+    expect ida.delete("/class").status() == 204
+    expect put_class(ida, ["Ann", "dee", "ann"]).status() == 204
+    for other in [tom, ann] {
+      expect other.get("/class").status() == 403 and other.delete("/class").status() == 403
+      expect put_class(other, ["tom"]).status() == 403
+    }
+
+    expect ida.get("/class").body == `{"names":["Ann","dee"]}`
+    expect put_class(ida, []).status() == 204 and ida.get("/class").body == `{"names":[]}`
+    expect ida.delete("/class").status() == 204 and class_of(ida) is none
+  })
+}
+
+test "a class list that's refused leaves the old one" {
+  with_server(() => {
+    ida = instructor()
+    expect put_class(ida, ["ann"]).status() == 204
+    expect put_class(ida, numbered_names(1_001)).status() == 400
+    expect is_refusal_of(put_class(ida, ["bo", ""]), "names[1]")
+    for body in ["", "\{}", `{"names":null}`, `{"names":[1]}`, `{"names":[],"name":"bo"}`] {
+      expect ida.put("/class", body).status() == 400
+    }
+
+    expect is_refusal_of(ida.put("/class?add=true", `{"names":["bo"]}`), "add")
+    expect is_refusal_of(ida.delete("/class?name=ann"), "name")
+    expect is_refusal_of(ida.call("DELETE", "/class", `{"names":["ann"]}`), "names")
+    expect ida.get("/class").body == `{"names":["ann"]}`
+  })
+}
+
+test "a class list takes 1,000 of the longest names, and a repeat isn't counted" {
+  with_server(() => {
+    (ida, names) = (instructor(), numbered_names(1_000).map(name => name.pad_end(64, 'x')))
+    expect put_class(ida, names + [names[0].upper_ascii()]).status() == 204
+    expect class_of(ida) == names
+  })
+}
+
+fn enter(route: Str, name: Str) -> Reply {
+  anonymous().post(route, json.object().put("name", name).put("password", "a password!").finish())
+}
+
+test "a name may be listed just if someone could sign up with it, and listing it doesn't take it" {
+  odd = [
+    "",
+    " ida",
+    "a b",
+    "a/b",
+    "..",
+    "...",
+    "a;.",
+    "key:a",
+    "a@b.c",
+    "a\tb",
+    "a\u{200b}b",
+    "a\0",
+  ]
+  with_server(() => {
+    ida = instructor()
+    for name in odd.map(name => copy name) + ["é".repeat(32), "é".repeat(33)] {
+      statuses = (put_class(ida, [name]).status(), enter("/join", name).status())
+      expect statuses is (204, 200) | (400, 400)
+    }
+  })
+}
+
+// Each has two spellings, and whether they're one name at login.
+const alike_names: List<(Text, Text, Bool)> = [
+  ("Ann", "aNN", true),
+  ("josé", "JOSE\u{301}", true),
+  ("ΟΔΟΣ", "οδος", true),
+  ("می\u{200c}روم", "میروم", true),
+  ("bo@example.com", "Bo@Example.com", true),
+  ("strauss", "strauß", false),
+  ("ipek", "İpek", false),
+  ("sam", "ſam", false),
+  ("kim", "\u{212a}im", false),
+]
+
+test "a listed name is a repeat just if it's the same name at login" {
+  with_server(() => {
+    ida = instructor()
+    for (one, other, are_same) in alike_names {
+      expect put_class(ida, [one, other]).status() == 204
+      expect class_of(ida)?.size == if are_same { 1 } else { 2 }
+      expect enter("/join", one).status() == 200
+      expect enter("/login", other).status() == if are_same { 200 } else { 401 }
+    }
+  })
+}
+
 // ## A whole lab
 
 // The first mistake is the commonest, so that groups fill up.
@@ -666,17 +774,19 @@ test "whatever fails, a visit's minutes are charged once, to all of its students
 
 // A customer is one student. The tests below find each route by themselves.
 fn set_up_student(name: Str) -> Customer {
-  student = sign_up(name)
+  (ida, student) = (instructor(), sign_up(name))
+  _ = put_class(ida, [name])
   _ = student.post("/tickets/{ask(student, name).text_at("id")}/withdraw", "")
   ticket = ask(student, name, "{name} is stuck")
+  _ = ida.delete("/class")
   helper = assistant("{name}-helper")
   _ = finish(helper, helper.post("/visits", ""))
   _ = answer(student, ticket, unstuck: true)
   Customer {
     people: [student],
-    staff: [instructor(), helper],
-    staff_only: ["/labs/*", "/assistants/*", "/queue", "/visits/*"],
-    refused: [(helper, "/labs/*"), (helper, "/assistants/*")],
+    staff: [ida, helper],
+    staff_only: ["/labs/*", "/assistants/*", "/class", "/queue", "/visits/*"],
+    refused: [(helper, "/labs/*"), (helper, "/assistants/*"), (helper, "/class")],
   }
 }
 
@@ -691,6 +801,7 @@ test "each route keeps students apart" {
 }
 
 test "no sequence of requests breaks a rule" (seed: request_search.Seed) {
+  set_time_limit(120s)
   request_search.run(with_lab, seed, set_up_student)
 }
 

@@ -52,6 +52,8 @@ pub type State {
   pub visits: store.Table<VisitKey, Visit, store.InMemory, VisitIndexes> = store.Table(),
   // The lines of each lab's report, by lab and id. Each is the first problem that was filed there.
   pub topics: store.Table<(Text, Text), Frozen<Problem>> = store.Table(),
+  // The names of those who may ask for help, as the instructor gave them. With none, anyone may.
+  pub class_list: Frozen<List<Text>>? = none,
 }
 
 pub State is store.Tables
@@ -93,13 +95,18 @@ pub State is saved_state.Stored {
 
   fn rules(before: State, after: State, edit tx: Tx) {
     // A new table won't compile until it's listed here.
-    State { labs, open_lab, tickets, visits, topics } = after
+    State { labs, open_lab, tickets, visits, topics, class_list } = after
 
     labs_are_unchanged =
       open_lab == before.open_lab and labs.all_changes(before.labs, (_, _, _) => false)
     tx.guard_rule(
       "only an instructor opens or closes a lab",
       labs_are_unchanged or tx.role >= instructor_role,
+    )
+
+    tx.guard_rule(
+      "only an instructor changes the class list",
+      class_list == before.class_list or tx.role >= instructor_role,
     )
 
     stays_closed = open_lab == before.open_lab or not (open_lab is some(id) and before.labs.has(id))

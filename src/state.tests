@@ -19,6 +19,14 @@ test "only an instructor opens or closes a lab" {
   expect broken_by(State {}, "ann", 0, open_monday) == "only an instructor opens or closes a lab"
 }
 
+fn list_ann(edit state: State) { state.class_list = Frozen.of(["ann"]) }
+
+test "only an instructor changes the class list" {
+  expect broken_by(State {}, "ida", instructor_role, list_ann) is none
+  expect broken_by(State {}, "tom", assistant_role, list_ann)
+    == "only an instructor changes the class list"
+}
+
 fn key_of(student: Str) -> TicketKey { ("monday", student, "1") }
 
 fn new_ticket(is_private: Bool = false) -> Ticket {
