@@ -661,15 +661,86 @@ const alike_names: List<(Text, Text, Bool)> = [
   ("kim", "\u{212a}im", false),
 ]
 
-test "a listed name is a repeat just if it's the same name at login" {
-  with_server(() => {
+test "listed names are compared as they are at login, both to admit and to find repeats" {
+  with_lab(() => {
     ida = instructor()
     for (one, other, are_same) in alike_names {
       expect put_class(ida, [one, other]).status() == 204
       expect class_of(ida)?.size == if are_same { 1 } else { 2 }
-      expect enter("/join", one).status() == 200
-      expect enter("/login", other).status() == if are_same { 200 } else { 401 }
+      student = anonymous().with_login(enter("/join", other))
+      expect enter("/login", one).status() == if are_same { 200 } else { 401 }
+      expect put_class(ida, [one]).status() == 204
+      expect ask(student, "A1").status() == if are_same { 201 } else { 403 }
     }
+  })
+}
+
+fn is_kept_out(client: TestClient) -> Bool {
+  reply = ask(client, "A1")
+  reply.status() == 403 and reply.text_at("error") == "not_on_class_list"
+}
+
+test "only those on the class list may ask, even if they sign up later, and staff are no exception" {
+  with_lab(() => {
+    (ida, tom, ann, bo) = (instructor(), assistant("tom"), sign_up("ann"), sign_up("bo"))
+    expect put_class(ida, ["Ann", "dee", "ann"]).status() == 204
+    expect ask(ann, "A1").status() == 201
+    expect is_kept_out(bo) and is_kept_out(tom) and is_kept_out(ida)
+    expect ask(bo, " ").status() == 400
+    expect ask(sign_up("dee"), "D4").status() == 201
+    expect seats(tom.get("/queue"), "queue") == "A1 D4"
+  })
+}
+
+test "a student who is taken off the class list keeps their ticket, and can't make another" {
+  with_lab(() => {
+    (ida, tom, ann, bo) = (instructor(), assistant("tom"), sign_up("ann"), sign_up("bo"))
+    (_, bos) = (ask(ann, "A1"), ask(bo, "B2"))
+    expect seats(finish(tom, tom.post("/visits", "")), "tickets") == "A1 B2"
+    expect put_class(ida, ["ann"]).status() == 204
+
+    answered = answer(bo, bos, unstuck: false)
+    expect answered.text_at("status") == "waiting"
+    expect answered.text_at("waiting_since") == bos.text_at("waiting_since")
+    expect is_kept_out(bo)
+    expect seats(finish(tom, tom.post("/visits", "")), "tickets") == "B2"
+    expect bo.post("/tickets/{bos.text_at("id")}/withdraw", "").status() == 200
+    expect is_kept_out(bo)
+    expect ida.delete("/class").status() == 204
+    expect ask(bo, "B2").status() == 201
+  })
+}
+
+test "the class list lasts across labs and restarts, and counts even if it's empty" {
+  with_server(() => {
+    (ida, ann, cy) = (instructor(), sign_up("ann"), sign_up("cy"))
+    lab = open_lab(ida)
+    expect put_class(ida, ["ann"]).status() == 204
+    expect ida.post("/labs/{lab}/close", "").status() == 200
+    expect is_kept_out(cy) and ask(ann, "A1").text_at("error") == "no_open_lab"
+
+    kill()
+    start([])
+    _ = open_lab(ida)
+    expect ida.get("/class").body == `{"names":["ann"]}` and is_kept_out(cy)
+    expect put_class(ida, []).status() == 204
+    expect is_kept_out(ann)
+  })
+}
+
+test "a student who asks as the list changes either gets a ticket or is kept out" {
+  with_lab(() => {
+    (ida, bo) = (instructor(), sign_up("bo"))
+    statuses = simulate(only: [], () => tasks.map_index(3, at => match at {
+      0 => put_class(ida, ["ann", "dee"]).status()
+      1 => ask(bo, "B2").status()
+      else => enter("/join", "dee").status()
+    }))
+
+    expect statuses == [204, 201, 200] or statuses == [204, 403, 200]
+    expect ida.get("/queue").int_at("queue.size") == if statuses[1] == 201 { 1 } else { 0 }
+    expect is_kept_out(bo)
+    expect ask(anonymous().with_login(enter("/login", "dee")), "D4").status() == 201
   })
 }
 

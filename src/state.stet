@@ -2,6 +2,7 @@
 part invariants, rows
 
 import error
+import server/members { Members }
 import server/saved_state { Tx }
 import server/store
 import ./access { assistant_role, instructor_role }
@@ -63,6 +64,13 @@ pub const database = saved_state.Database<State>.new()
 // Returns the id of the lab that's running.
 pub fn State.require_open_lab(self) -> Text {
   @open_lab else fail error.conflict("No lab is open.", code: "no_open_lab")
+}
+
+// Whether a member may make a ticket. A listed name stands for whoever would log in with it.
+// `by_name` would miss one with an @, which it takes for an address that hasn't been confirmed.
+pub fn State.may_ask(self, accounts: Members, member: Str) -> Bool {
+  names = @class_list else return true
+  names.any(name => accounts.any_by_name(name)?.id == member)
 }
 
 // For a key that came from a stored row.
@@ -139,6 +147,13 @@ pub State is saved_state.Stored {
 
     kept_starts_afresh = tx.keeps_rule("a new ticket starts to wait now", starts_afresh)
     proved require kept_starts_afresh
+
+    in_class = tickets.all_changes(before.tickets, ((_, student, _), was, _) => {
+      was is not none or before.may_ask(tx.members, student)
+    })
+
+    kept_in_class = tx.keeps_rule("nobody who's off the class list makes a ticket", in_class)
+    proved require kept_in_class
 
     in_steps = tickets.all_changes(before.tickets, (_, was, now) => {
       was is none or (was is some(from) and now is some(to) and may_become(from.status, to.status))

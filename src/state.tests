@@ -120,6 +120,16 @@ test "a new ticket starts to wait now" {
   expect broken_by_asking(Ticket { ..new_ticket(), minutes: 1 }) == rule
 }
 
+test "nobody who's off the class list makes a ticket" {
+  var before = monday()
+  list_ann(edit before)
+  expect broken_by(before, "cy", 0, state => state.tickets.put(key_of("cy"), new_ticket()))
+    == "nobody who's off the class list makes a ticket"
+  expect broken_by(before, "bo", 0, state => {
+    edit_ticket(edit state, "bo", ticket => ticket.status = :withdrawn)
+  }) is none
+}
+
 test "a ticket is filed under a problem like its own" {
   rule = "a ticket is filed under a problem like its own"
   expect broken_by_asking(Ticket { ..new_ticket(), topic: "2" }) == rule

@@ -66,6 +66,10 @@ fn ask(caller: Student, request: Request, new: NewTicket) -> Response {
   options.check_query(request)
   problem = Frozen.of(Problem(new.exercise, new.error))
   database.write(request, caller, (state, tx) => {
+    if not state.may_ask(tx.members, tx.user_id) {
+      fail error.forbidden("You aren't on the class list.", code: "not_on_class_list")
+    }
+
     lab = state.require_open_lab()
     if state.tickets.find(it => it.open, (lab, tx.user_id)) is not none {
       fail error.conflict("You already have an open ticket.", code: "ticket_open")
