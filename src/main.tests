@@ -772,13 +772,26 @@ test "a busy lab goes as the plain model says" (seed: u64) {
 
     // It opens with a rush of tickets.
     for step in 0..90 {
+      if step >= 20 and rng.below(15) == 0 {
+        listed = List.filled_by(rng.below(2 * student_count), _ => rng.below(student_count))
+        expected.class_list = if rng.below(3) == 0 { none } else { listed }
+        reply = if expected.class_list is none {
+          ida.delete("/class")
+        } else {
+          put_class(ida, listed.map(student => "Student{student}"))
+        }
+
+        expect reply.status() == 204
+      }
+
       (who, helper) = (rng.below(student_count), rng.below(helpers.size))
       match if step < 20 { 0 } else { rng.below(10) } {
         0..=1 => {
           (mistake, error_text) = pick_mistake(edit rng)
           private = rng.below(6) == 0
           reply = ask(students[who], "S{who}", error_text, private)
-          expect reply.status() == if expected.ask(who, mistake, private) { 201 } else { 409 }
+          refusal = if expected.is_kept_out(who) { 403 } else { 409 }
+          expect reply.status() == if expected.ask(who, mistake, private) { 201 } else { refusal }
           if reply.status() == 201 { tickets[who] = reply }
         }
         2..=5 => {

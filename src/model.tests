@@ -13,10 +13,15 @@ pub data Model {
   turns: Int = 0,
   minutes_by_student: List<Int> = List.filled(student_count, 0),
   minutes_by_mistake: Map<Int, Int> = Map(),
+  class_list: List<Int>? = none,
+}
+
+pub fn Model.is_kept_out(self, student: Int) -> Bool {
+  @class_list is some(listed) and not listed.has(student)
 }
 
 pub fn Model.ask(edit self, student: Int, mistake: Int, is_private: Bool) -> Bool {
-  if @asks.has(student) { return false }
+  if @is_kept_out(student) or @asks.has(student) { return false }
   @asks[student] = Ask { mistake, is_private, turn: @turns }
   @turns += 1
   @minutes_by_mistake.get_or_insert(mistake, 0) += 0
