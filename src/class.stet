@@ -60,8 +60,8 @@ fn different_names(given: [Text]) -> List<Text> {
     tx.rollback()
     var holders = Set<Text>(), names = List<Text>()
     for at, name in given {
-      holder = find_or_add_account(edit tx, name) catch e {
-        fail error.with_field(e, "names[{at}]")
+      holder = find_or_add_account(edit tx, name) catch error.Error { status: 400, .. } {
+        fail error.with_field(error.bad_request("isn't a valid name"), "names[{at}]")
       }
 
       if holders.add(holder) { names.push(name) }

@@ -600,7 +600,7 @@ test "a class list that's refused leaves the old one" {
     ida = instructor()
     expect put_class(ida, ["ann"]).status() == 204
     expect put_class(ida, numbered_names(1_001)).status() == 400
-    expect is_refusal_of(put_class(ida, ["bo", ""]), "names[1]")
+    expect is_refusal_of(put_class(ida, ["bo", ""]), "names[1]: isn't a valid name")
     for body in ["", "\{}", `{"names":null}`, `{"names":[1]}`, `{"names":[],"name":"bo"}`] {
       expect ida.put("/class", body).status() == 400
     }
