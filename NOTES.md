@@ -1,7 +1,9 @@
 # Notes
 
 ## Open questions
-None.
+The program follows the answer that's given here until the owner gives another.
+
+- **Should the other routes refuse query parameters that they don't take?** They still ignore them, apart from `private` on an answer, which would leave a student in the groups, and anything on `PUT` or `DELETE /class`, where `?name=bo` would remove the whole list.
 
 ## Rules that must always hold
 1. If I ask for private help, I either get a private ticket or am told that my request was refused. With one, I'm never put in a group.
@@ -41,6 +43,7 @@ None.
 - A seat or an exercise has up to 60 characters, a lab's title 100, and an error text 10,000 bytes. A lab takes 100 tickets from a student, and 5,000 in all.
 - Anyone may sign up, and with no class list, anyone may ask for help. Only an instructor reads, replaces or removes the list, and it lasts across labs.
 - A class list has up to 1,000 different names, which needn't have accounts yet. They're compared as they are at login, and a repeat counts once, where it first appears. A longer list, or one with a name that nobody could sign up with, is refused whole.
+- `PUT /class` takes no query parameter, and a body of up to 512 KiB. `DELETE /class` takes neither, apart from `{}`.
 - Even an empty class list counts, and it applies to staff too. A valid ticket from someone who's off it gets 403 `not_on_class_list`, ahead of the refusals for no open lab or an open ticket.
 - The class list only decides who may make a new ticket. Someone who's taken off it keeps an open ticket, and may answer or withdraw it.
 - Accounts and past labs are kept for good.
