@@ -69,6 +69,11 @@ pub fn State.require_open_lab(self) -> Text {
 // Whether a member may make a ticket. A listed name stands for whoever would log in with it.
 // `by_name` would miss one with an @, which it takes for an address that hasn't been confirmed.
 pub fn State.may_ask(self, accounts: Members, member: Str) -> Bool {
+  // The route and the rule share this function, so the rule alone wouldn't notice a slip in it.
+  claim if result and @class_list is some(listed) {
+    any name in listed.value { accounts.any_by_name(name)?.id == member }
+  }
+
   names = @class_list else return true
   names.any(name => accounts.any_by_name(name)?.id == member)
 }
