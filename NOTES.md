@@ -1,13 +1,11 @@
 # Notes
 
 ## Open questions
-The program follows the answer that's given here until the owner gives another.
-
-- **Should the other routes refuse query parameters that they don't take?** They still ignore them, apart from `private` on an answer, which would leave a student in the groups, and anything on `PUT` or `DELETE /class`, where `?name=bo` would remove the whole list.
+None.
 
 ## Rules that must always hold
 1. If I ask for private help, I either get a private ticket or am told that my request was refused. With one, I'm never put in a group.
-2. The next visit goes to whoever has had the least help, and among those, to whoever has waited longest.
+2. The next visit is for the first in the *usual order*: whoever has had the least help, and among those, whoever has waited longest. But if anyone is overdue, and the lab's last visit wasn't out of turn, it's for the overdue student who has waited longest.
 3. I'm only grouped with a student whose problem matches mine, and I'm not left out of their group while it has room.
 4. If I'm still stuck after a visit, I'm back in the queue with my original waiting time.
 5. The minutes that a group's members are charged add up exactly to the visit's length, and I'm only charged for my own visits.
@@ -17,6 +15,8 @@ The program follows the answer that's given here until the owner gives another.
 9. The report counts each ticket once, and its lines add up to its total minutes.
 10. Color codes never change who I'm grouped with.
 11. While there's a class list, nobody who's off it can make a ticket.
+12. While I'm overdue, two visits never start in a row without one of them being for me, or for an overdue student who has waited at least as long.
+13. Two visits in a row never go out of turn, and with no limit none does.
 
 ## Other rules
 - A terminal code is left out of the exercise as well as the error when problems are compared. The ticket keeps both as they were sent, and their limits count the codes. So an error that has nothing else is accepted, and matches nothing.
@@ -26,11 +26,17 @@ The program follows the answer that's given here until the owner gives another.
 - If GCC's "expected … before" lists several choices, with `';'` among them and not `')'`, it counts as `expected ';'`.
 - An exception class that a student wrote is kept if it's just letters, so students who call theirs different things may not be grouped.
 - Two problems match if they're in the same exercise, and at least 70% of their remaining words are shared. An error with no words left matches nothing. Case is ignored, in the exercise too.
-- A group has up to six members. They each match its first student, and needn't match each other.
+- A group has up to six members. The student whom the visit is for is listed first, and the rest follow in the usual order. They each match that student, and needn't match each other.
+- A *stretch* is one unbroken time in the queue. It begins when a ticket is made or its student says that they're still stuck, and ends when their visit starts, they withdraw or the lab closes. A waiting student is *overdue* once their present stretch has lasted at least the lab's wait limit.
+- Who has "waited longest" always goes by `waiting_since`, and not by the present stretch. A tie goes to the earlier ticket.
+- A visit is *out of turn* if the student it's for wasn't first in the usual order, even if the one who was is in its group. The lab's "last visit" is the last to start, whoever made it and whether or not it has finished. That survives a restart or a change of limit, and each lab starts afresh.
+- A wait limit is a whole number of seconds from 1 to 86,400, or null for none, which is the default. A change applies at once, also to those who are already waiting.
+- `POST /labs` and `PUT /labs/:id/wait-limit` take no query parameter.
 - An assistant who has asked for help may be sent to their own ticket, and may finish that visit with 0 minutes.
 - A visit's length is rounded up to whole minutes, and is at least 1. Whoever finishes it may give a shorter length, down to 0, but not a longer one.
 - `POST /tickets` takes no query parameter, and an answer refuses `private`. Finishing a visit takes only `minutes`, in the query, and a body that's empty or `{}`. Any other option there is 400, with a message that names it, and changes nothing.
-- Minutes that don't divide evenly go to the members who had the least help when the visit began.
+- A route that isn't said here to refuse unknown query parameters ignores them.
+- Minutes that don't divide evenly go to the members who came first in the usual order when the visit began, so the student who's listed first may not get one.
 - A student may work out how large their group was, since their ticket shows their share of the minutes, and an odd minute hints at who had had less help. It shows nothing else about the others.
 - Everyone starts each lab at 0 minutes, and a student's minutes count across all of their tickets in it. A new ticket starts a new waiting time.
 - Someone who's still stuck after a one-to-one visit keeps their waiting time too.
@@ -40,6 +46,8 @@ The program follows the answer that's given here until the owner gives another.
 - An instructor may finish anyone's visit, and a lab can't close while one is under way. Its open tickets end with it, and can't be answered afterward.
 - The report files each ticket under the oldest problem of that lab which it matches. It counts private tickets too, and names no student.
 - The report's lines go by most minutes, then by most students, and then by which problem came up first.
+- The report's `out_of_turn_visits` counts finished visits. Its `longest_wait_seconds`, for the lab and for each line, is the longest stretch of any of their tickets, ended or still going, rounded down. It's 0 with no tickets.
+- A lab that was saved before there were wait limits has a `longest_wait_seconds` of null for good, on every line too. If it's still open, it can be given a limit, and the stretches that were under way count from `waiting_since`.
 - A seat or an exercise has up to 60 characters, a lab's title 100, and an error text 10,000 bytes. A lab takes 100 tickets from a student, and 5,000 in all.
 - Anyone may sign up, and with no class list, anyone may ask for help. Only an instructor reads, replaces or removes the list, and it lasts across labs.
 - A class list has up to 1,000 different names, which needn't have accounts yet. They're compared as they are at login, and a repeat counts once, where it first appears. A longer list, or one with a name that nobody could sign up with, is refused whole.
