@@ -4,19 +4,34 @@ import json { Json }
 import server/http { Created, Reply, Request, Response }
 import server/verbs { Verbs }
 import ./access { Instructor }
-import ./state { database, Lab, Title }
+import ./options
+import ./state { database, Lab, State, Title, WaitLimit }
 
 pub fn add_routes(edit router: http.Router<Text>) {
   router.read("GET /labs", list)
   router.write("POST /labs", open)
+  router.write("PUT /labs/:id/wait-limit", set_wait_limit)
   router.write("POST /labs/:id/close", close)
 }
 
-pub data LabView { id: Text, title: Text, opened_at: Moment, closed_at: Moment? }
+pub data LabView {
+  id: Text,
+  title: Text,
+  opened_at: Moment,
+  closed_at: Moment?,
+  wait_limit_seconds: Int?,
+}
+
 pub LabView is Json { writes_null = true }
 
 pub fn view(id: Str, lab: Lab) -> LabView {
-  LabView { id, title: lab.title, opened_at: lab.opened_at, closed_at: lab.closed_at }
+  LabView {
+    id,
+    title: lab.title,
+    opened_at: lab.opened_at,
+    closed_at: lab.closed_at,
+    wait_limit_seconds: lab.wait_limit,
+  }
 }
 
 data Cursor is http.Query { from: Text = "" }
@@ -34,28 +49,49 @@ fn list(_: Instructor, request: Request, cursor: Cursor) -> LabPage {
   })
 }
 
-data NewLab is Json { title: Title }
+data NewLab is Json { title: Title, wait_limit_seconds: WaitLimit? }
 
 fn open(caller: Instructor, request: Request, new: NewLab) -> Response {
+  options.check_query(request)
   database.write(request, caller, (state, tx) => {
     if state.open_lab is not none {
       fail error.conflict("Close the lab that's open first.", code: "lab_open")
     }
 
     id = tx.new_id()
-    lab = Lab { title: new.title, opened_at: tx.now }
+    lab = Lab { title: new.title, opened_at: tx.now, wait_limit: new.wait_limit_seconds }
     state.labs.insert(id, lab)
     state.open_lab = id
     Created(view(id, lab)).respond()
   })
 }
 
+fn lab_to_change(state: State, id: Str) -> Lab {
+  lab = error.found(state.labs.get(id))
+  if state.open_lab != id {
+    fail error.conflict("That lab is closed.", code: "lab_closed")
+  }
+
+  lab
+}
+
+// `seconds` has to be sent, and null removes the limit.
+data NewLimit is Json { seconds: WaitLimit?? }
+
+fn set_wait_limit(caller: Instructor, request: Request, id: Str, new: NewLimit) -> Response {
+  options.check_query(request)
+  limit = error.check_field("seconds", new.seconds, "is needed")
+  database.write(request, caller, (state, _) => {
+    var lab = lab_to_change(state, id)
+    lab.wait_limit = limit
+    state.labs.put(id, lab)
+    http.json_of(200, view(id, lab))
+  })
+}
+
 fn close(caller: Instructor, request: Request, id: Str) -> Response {
   database.write(request, caller, (state, tx) => {
-    var lab = error.found(state.labs.get(id))
-    if state.open_lab != id {
-      fail error.conflict("That lab is closed.", code: "lab_closed")
-    }
+    var lab = lab_to_change(state, id)
 
     // Finishing them here would charge a forgotten visit's students for the rest of the lab.
     if state.visits.all_by(it => it.under_way).count() > 0 {

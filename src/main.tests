@@ -918,6 +918,7 @@ fn pry(outsider: TestClient, ticket: Reply) {
   expect outsider.delete("/assistants/tom").status() == 403
   lab = instructor().get("/labs").text_at("labs.0.id")
   expect outsider.post("/labs/{lab}/close", "").status() == 403
+  expect outsider.put("/labs/{lab}/wait-limit", `{"seconds":1}`).status() == 403
 }
 
 // Ann asks first, so she leads the group, and Bo's ticket is filed under her problem.

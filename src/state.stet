@@ -13,8 +13,16 @@ import ./ticket { Status, Ticket, TicketKey }
 pub type Title = Text
   where not it.is_blank() and it.char_count() <= 100, "must have 1 to 100 characters"
 
+// In seconds.
+pub type WaitLimit = Int where 1 <= it <= 86_400
+
 // One session of the lab.
-pub data Lab { title: Title, opened_at: Moment, closed_at: Moment? = none }
+pub data Lab {
+  title: Title,
+  opened_at: Moment,
+  closed_at: Moment? = none,
+  wait_limit: WaitLimit? = none,
+}
 
 pub data TicketIndexes { open: store.Index<(Text, Text)> }  // by lab and student
 
@@ -113,7 +121,7 @@ pub State is saved_state.Stored {
     labs_are_unchanged =
       open_lab == before.open_lab and labs.all_changes(before.labs, (_, _, _) => false)
     tx.guard_rule(
-      "only an instructor opens or closes a lab",
+      "only an instructor opens, changes or closes a lab",
       labs_are_unchanged or tx.role >= instructor_role,
     )
 

@@ -14,9 +14,20 @@ fn open_monday(edit state: State) {
   state.open_lab = "monday"
 }
 
-test "only an instructor opens or closes a lab" {
+test "only an instructor opens, changes or closes a lab" {
   expect broken_by(State {}, "ida", instructor_role, open_monday) is none
-  expect broken_by(State {}, "ann", 0, open_monday) == "only an instructor opens or closes a lab"
+  expect broken_by(State {}, "ann", 0, open_monday)
+    == "only an instructor opens, changes or closes a lab"
+}
+
+fn set_limit(edit state: State) {
+  expect state.labs.update("monday", lab => lab.wait_limit = 60)
+}
+
+test "only an instructor changes a lab's wait limit" {
+  expect broken_by(monday(), "ida", instructor_role, set_limit) is none
+  expect broken_by(monday(), "tom", assistant_role, set_limit)
+    == "only an instructor opens, changes or closes a lab"
 }
 
 fn list_ann(edit state: State) { state.class_list = Frozen.of(["ann"]) }
