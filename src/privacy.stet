@@ -48,8 +48,8 @@ proof fn rows_agree(one: State, other: State, lab: Str, student: Str) {
 
 type Outcome = replied(TicketView) | refused(error.Error)
 
-fn outcome_of(edit state: State, student: Str, id: Str, said: Answer) -> Outcome {
-  reply = tickets.answer_for(edit state, student, id, said) catch refusal {
+fn outcome_of(edit state: State, student: Str, id: Str, said: Answer, now: Moment) -> Outcome {
+  reply = tickets.answer_for(edit state, student, id, said, now) catch refusal {
     return :refused(refusal)
   }
 
@@ -63,11 +63,12 @@ pub fn answer_tells_nothing_of_others(
   student: Str,
   id: Str,
   said: Answer,
+  now: Moment,
 ) -> ProofOnly<Bool> fails nothing {
   claim result
 
   spec are_alike = have_same_tickets(one, other, student)
-  first = outcome_of(edit one, student, id, said)
-  second = outcome_of(edit other, student, id, said)
+  first = outcome_of(edit one, student, id, said, now)
+  second = outcome_of(edit other, student, id, said, now)
   proof_only(not are_alike or identical(first, second))
 }

@@ -11,14 +11,14 @@ import ./turns { Waiting }
 pub fn add_routes(edit router: http.Router<Text>) { router.read("GET /queue", show) }
 
 // Returns the tickets for the next visit, which are none only if nobody is waiting.
-pub fn next_in(state: State, lab: Str) -> List<TicketKey> {
+pub fn next_in(state: State, lab: Str, now: Moment) -> List<TicketKey> {
   claim if result.is_empty() {
     every key: TicketKey { not fairness.is_waiting(state, lab, key) }
   } else {
     fairness.is_next_group(state, lab, result)
   }
 
-  waiting = waiting_in(state, lab)
+  waiting = waiting_in(state, lab, now)
   group = turns.next_group(waiting)
   keys = group.map(one => one.key)
   if group.is_empty() { return keys }
@@ -38,7 +38,7 @@ spec fn is_as_saved(state: State, lab: Str, one: Waiting) -> Bool {
 }
 
 // Returns the tickets that are waiting in a lab, in no useful order.
-fn waiting_in(state: State, lab: Str) -> List<Waiting> {
+fn waiting_in(state: State, lab: Str, now: Moment) -> List<Waiting> {
   claim every one in result { is_as_saved(state, lab, one) }
   claim result.all_distinct(one => one.key)
 
@@ -49,6 +49,7 @@ fn waiting_in(state: State, lab: Str) -> List<Waiting> {
     }
   }
 
+  limit = state.lab(lab).wait_limit
   keys = state.tickets.keys_in(:under(lab))
   var waiting = List<Waiting>()
   for done, key in keys {
@@ -66,7 +67,12 @@ fn waiting_in(state: State, lab: Str) -> List<Waiting> {
 
     ticket = state.ticket(key)
     if ticket.status is :waiting {
-      waiting.push(Waiting { key, ticket, minutes_had: minutes_had(state, lab, key.1) })
+      waiting.push(Waiting {
+        key,
+        ticket,
+        minutes_had: minutes_had(state, lab, key.1),
+        is_overdue: turns.is_overdue(ticket, limit, now),
+      })
     }
   }
 
@@ -86,14 +92,17 @@ data Place is Json {
   private: Bool,
   waiting_since: Moment,
   minutes_had: Int,
+  queued_at: Moment,
+  overdue: Bool,
 }
 
 data QueueView is Json { queue: List<Place> }
 
 fn show(_: Assistant, request: Request) -> QueueView {
+  now = Clock.now()
   database.read(request, state => {
     lab = state.open_lab else return QueueView { queue: [] }
-    QueueView { queue: turns.in_order(waiting_in(state, lab)).map(one => place(one)) }
+    QueueView { queue: turns.in_order(waiting_in(state, lab, now)).map(one => place(one)) }
   })
 }
 
@@ -105,5 +114,7 @@ fn place(one: Waiting) -> Place {
     private: one.ticket.is_private,
     waiting_since: one.ticket.asked_at,
     minutes_had: one.minutes_had,
+    queued_at: one.ticket.queued_at(),
+    overdue: one.is_overdue,
   }
 }

@@ -86,6 +86,9 @@ pub fn State.may_ask(self, accounts: Members, member: Str) -> Bool {
   names.any(name => accounts.any_by_name(name)?.id == member)
 }
 
+// For an id that came from the stored data.
+pub fn State.lab(self, id: Str) -> Lab { @labs.get(id) else panic("a lab is never removed") }
+
 // For a key that came from a stored row.
 pub fn State.ticket(self, key: TicketKey) -> Ticket {
   @tickets.get(key) else panic("a ticket is never removed")
@@ -151,7 +154,7 @@ pub State is saved_state.Stored {
     proved require kept_in_open_lab
 
     as_asked = tickets.all_changes(before.tickets, (_, was, now) => stays_as_asked(was, now))
-    kept_as_asked = tx.keeps_rule("only a ticket's status and minutes change", as_asked)
+    kept_as_asked = tx.keeps_rule("only a ticket's status, minutes and stretches change", as_asked)
     proved require kept_as_asked
 
     starts_afresh = tickets.all_changes(before.tickets, (_, was, now) => {
@@ -174,6 +177,10 @@ pub State is saved_state.Stored {
 
     kept_in_steps = tx.keeps_rule("a ticket's status moves one step at a time", in_steps)
     proved require kept_in_steps
+
+    well_timed = tickets.all_changes(before.tickets, (_, was, now) => is_timed(was, now, tx.now))
+    kept_well_timed = tx.keeps_rule("a ticket times each of its stretches", well_timed)
+    proved require kept_well_timed
 
     topics_are_fixed = topics.all_old_rows(before.topics, _ => false)
     kept_topics_are_fixed =
@@ -264,7 +271,18 @@ pub State is saved_state.Stored {
 // This names the fields that may change, so a field that's added later is fixed too.
 fn stays_as_asked(old_ticket: Ticket?, new_ticket: Ticket?) -> Bool {
   was = old_ticket else return true
-  new_ticket is some(now) and now == Ticket { ..was, status: now.status, minutes: now.minutes }
+  new_ticket is some(now)
+    and now
+      == Ticket { ..was, status: now.status, minutes: now.minutes, requeued_at: now.requeued_at }
+}
+
+// A stretch begins just when a ticket joins the queue. This checks `Ticket.move_to`, so it doesn't
+// call it.
+fn is_timed(old_ticket: Ticket?, new_ticket: Ticket?, time: Moment) -> Bool {
+  now = new_ticket else return true
+  was = old_ticket else return now.requeued_at is none
+  rejoins = was.status is not :waiting and now.status is :waiting
+  now.requeued_at == if rejoins { some(time) } else { was.requeued_at }
 }
 
 // Nothing follows `unstuck` or `withdrawn`, so an old waiting time can't be used again. This checks

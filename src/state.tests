@@ -104,7 +104,7 @@ test "a closed lab's tickets don't change" {
   expect broken_by(closed, "ann", 0, withdraw_ann) == "a closed lab's tickets don't change"
 }
 
-test "only a ticket's status and minutes change" {
+test "only a ticket's status, minutes and stretches change" {
   broken = broken_by(monday(), "pia", 0, state => match each(0..8) {
     0 => edit_ticket(edit state, "pia", ticket => ticket.asked_at += 1s)
     1 => edit_ticket(edit state, "pia", ticket => ticket.is_private = false)
@@ -116,7 +116,7 @@ test "only a ticket's status and minutes change" {
     else => state.tickets.remove(key_of("pia"))
   })
 
-  expect broken == "only a ticket's status and minutes change"
+  expect broken == "only a ticket's status, minutes and stretches change"
 }
 
 fn broken_by_asking(ticket: Ticket) -> Text? {
@@ -163,7 +163,7 @@ test "a student can withdraw or answer, and make no other change of status" {
   var before = monday()
   edit_ticket(edit before, "ann", ticket => ticket.status = was)
   broken = broken_by(before, "ann", 0, state => {
-    edit_ticket(edit state, "ann", ticket => ticket.status = now)
+    edit_ticket(edit state, "ann", ticket => if now != was { ticket.move_to(now, Moment.epoch()) })
   })
 
   match (was, now) {
@@ -175,6 +175,21 @@ test "a student can withdraw or answer, and make no other change of status" {
     _ if was == now => expect broken is none
     else => expect broken == "a ticket's status moves one step at a time"
   }
+}
+
+test "a stretch begins just when a ticket joins the queue" {
+  (rule, earlier) = ("a ticket times each of its stretches", Moment.epoch() - 1h)
+  expect broken_by_asking(Ticket { ..new_ticket(), requeued_at: earlier }) == rule
+
+  var before = monday()
+  edit_ticket(edit before, "ann", ticket => ticket.status = :visited)
+  broken = broken_by(before, "ann", 0, state => match each(0..3) {
+    0 => edit_ticket(edit state, "ann", ticket => ticket.status = :waiting)
+    1 => edit_ticket(edit state, "ann", ticket => ticket.move_to(:waiting, earlier))
+    else => edit_ticket(edit state, "bo", ticket => ticket.requeued_at = Moment.epoch())
+  })
+
+  expect broken == rule
 }
 
 test "only its student speaks for a ticket" {

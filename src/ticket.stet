@@ -29,7 +29,17 @@ pub data Ticket {
   is_private: Bool,
   asked_at: Moment,
   status: Status = :waiting,
-  minutes: Size = 0,  // its share of each visit that it has had
+  minutes: Size = 0,            // its share of each visit that it has had
+  requeued_at: Moment? = none,  // when its student last said that they're still stuck
+}
+
+// When its latest stretch began. A stretch is one unbroken time in the queue.
+pub fn Ticket.queued_at(self) -> Moment { @requeued_at else @asked_at }
+
+// Changes the status, which may begin a stretch.
+pub fn Ticket.move_to(edit self, status: Status, now: Moment) {
+  if status is :waiting { @requeued_at = now }
+  @status = status
 }
 
 // What a student can say about their ticket.
@@ -45,11 +55,12 @@ table status_after(status: Status, answer: Answer) -> Status? {
 }
 
 // Returns false if the answer doesn't fit the ticket's status.
-pub fn Ticket.take_answer(edit self, answer: Answer) -> Bool {
+pub fn Ticket.take_answer(edit self, answer: Answer, now: Moment) -> Bool {
   claim if old @status is :visited and answer is :still_stuck { result and @status is :waiting }
   claim if result and answer is not :still_stuck { not @status.is_open }
   claim @asked_at == old @asked_at and @minutes == old @minutes
 
-  @status = status_after(@status, answer) else return false
+  status = status_after(@status, answer) else return false
+  @move_to(status, now)
   true
 }

@@ -108,25 +108,31 @@ fn withdraw(caller: Student, request: Request, id: Str) -> Response {
 
 fn save_answer(caller: Student, request: Request, id: Str, said: Answer) -> Response {
   database.write(request, caller, (state, tx) => {
-    http.json_of(200, answer_for(edit state, tx.user_id, id, said))
+    http.json_of(200, answer_for(edit state, tx.user_id, id, said, tx.now))
   })
 }
 
-pub fn answer_for(edit state: State, student: Str, id: Str, said: Answer) -> TicketView {
+pub fn answer_for(
+  edit state: State,
+  student: Str,
+  id: Str,
+  said: Answer,
+  now: Moment,
+) -> TicketView {
   // A student who is still stuck after a visit is always let back in, with their waiting time.
   claim if old state.open_lab is some(lab)
       and (old state).tickets.row((lab, student, id)) is some(was)
       and was.status is :visited
       and said is :still_stuck {
     succeeds
-      and state.tickets.row((lab, student, id)) is some(now)
-      and now.status is :waiting
-      and now.asked_at == was.asked_at
+      and state.tickets.row((lab, student, id)) is some(saved)
+      and saved.status is :waiting
+      and saved.asked_at == was.asked_at
   }
 
   key = (state.require_open_lab(), copy student, copy id)
   var ticket = error.found(state.tickets.get(key))
-  if not ticket.take_answer(said) {
+  if not ticket.take_answer(said, now) {
     fail error.conflict("That ticket's status is {ticket.status}.", code: "wrong_status")
   }
 

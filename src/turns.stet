@@ -1,10 +1,16 @@
 // Whose turn it is, and who is helped along with them.
+import ./state { WaitLimit }
 import ./ticket { Ticket, TicketKey }
 
 pub const largest_group = 6
 
 // A ticket in the queue. `minutes_had` is all the help that its student has had in this lab.
-pub data Waiting { key: TicketKey, ticket: Ticket, minutes_had: Int }
+pub data Waiting { key: TicketKey, ticket: Ticket, minutes_had: Int, is_overdue: Bool }
+
+// For a ticket that's waiting.
+pub fn is_overdue(ticket: Ticket, limit: WaitLimit?, now: Moment) -> Bool {
+  limit is some(seconds) and now - ticket.queued_at() >= Duration.from_seconds(seconds)
+}
 
 spec fn is_as_deserving(one: Waiting, other: Waiting) -> Bool {
   one.minutes_had < other.minutes_had

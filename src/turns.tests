@@ -6,6 +6,7 @@ fn student(
   minutes_had: Int = 0,
   error_text: Str = "KeyError: 'x'",
   is_private: Bool = false,
+  is_overdue: Bool = false,
 ) -> Waiting {
   ticket = Ticket {
     seat: "A1",
@@ -17,7 +18,7 @@ fn student(
     asked_at: Moment.epoch() + 1m * asked_minute,
   }
 
-  Waiting { key: ("lab", name, name), ticket, minutes_had }
+  Waiting { key: ("lab", name, name), ticket, minutes_had, is_overdue }
 }
 
 fn names(queue: [Waiting]) -> Text { queue.map(one => one.key.1).join(" ") }
@@ -31,6 +32,17 @@ test "the least help comes first, and then the longest wait" {
 
 test "of two who asked at the same moment, the earlier ticket comes first" {
   expect names(in_order([student("bo", 1), student("ann", 1)])) == "ann bo"
+}
+
+test "a student is overdue once their present stretch has lasted the limit" {
+  var ticket = student("ann", 0).ticket
+  asked = ticket.asked_at
+  expect is_overdue(ticket, 5, asked + 5s) and not is_overdue(ticket, 5, asked + 4_999ms)
+  expect not is_overdue(ticket, none, asked + 1_000h)
+  expect not is_overdue(ticket, 5, asked - 1h)  // The clock was set back.
+
+  ticket.requeued_at = asked + 1m
+  expect is_overdue(ticket, 5, asked + 65s) and not is_overdue(ticket, 5, asked + 64s)
 }
 
 test "a group has the students who match its first" {

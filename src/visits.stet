@@ -57,7 +57,7 @@ fn start(by: Assistant, request: Request) -> Response {
       fail error.conflict("Finish your visit first.", code: "visit_under_way")
     }
 
-    group = queue.next_in(state, lab)
+    group = queue.next_in(state, lab, tx.now)
     if group.is_empty() { return http.empty(204) }
 
     id = tx.new_id()

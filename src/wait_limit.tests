@@ -1,7 +1,10 @@
 // These tests run the real server, in a lab with a wait limit.
-import server/scenarios { Reply, TestClient, anonymous, kill, start }
+import json
+import server/scenarios { Reply, TestClient, anonymous, checkpoint, kill, start, wait }
 import ./main
-import ./scene { assistant, instructor, open_lab, server_settings, sign_up }
+import ./scene {
+  answer, ask, assistant, finish, instructor, open_lab, seats, server_settings, sign_up,
+}
 
 with scenarios
 
@@ -99,5 +102,104 @@ test "only an instructor changes a limit, and only that of the open lab" {
     _ = open_lab(ida)
     expect put_limit(ida, lab, "9").text_at("error") == "lab_closed"
     expect listed_limit(ida) == "null"
+  })
+}
+
+// ## Who is overdue
+
+const name_error = "NameError: name 'x' is not defined"
+const index_error = "IndexError: list index out of range"
+
+data Room { id: Text, ida: TestClient, tom: TestClient, uma: TestClient }
+
+fn with_room(seconds: Str, scene: fn(Room)) {
+  with_server(() => {
+    (ida, tom, uma) = (instructor(), assistant("tom"), assistant("uma"))
+    scene(Room { id: open_with_limit(ida, seconds).text_at("id"), ida, tom, uma })
+  })
+}
+
+data Student { client: TestClient, ticket: Reply }
+
+// A student's seat is their name.
+fn sends(name: Str, error_text: Str, private: Bool = false) -> Student {
+  client = sign_up(name)
+  ticket = ask(client, name, error_text, private)
+  expect ticket.status() == 201
+  Student { client, ticket }
+}
+
+fn Student.is_still_stuck(self) {
+  expect answer(@client, @ticket, unstuck: false).status() == 200
+}
+
+fn Room.visit_and_finish(self) {
+  expect finish(@tom, @tom.post("/visits", "")).status() == 200
+}
+
+// She has had a minute of help, and is in the queue again.
+fn Room.ann_is_back(self, private: Bool = false) {
+  ann = sends("ann", name_error, private)
+  @visit_and_finish()
+  ann.is_still_stuck()
+}
+
+// Returns the places and their marks, as in "bo, ann overdue".
+fn Room.queue(self) -> Text {
+  reply = @tom.get("/queue")
+  places = List.filled_by(reply.int_at("queue.size"), at => {
+    var place = reply.text_at("queue.{at}.seat")
+    if is_true(reply, "queue.{at}.overdue") { place.add(" overdue") }
+    place
+  })
+
+  places.join(", ")
+}
+
+fn is_true(reply: Reply, path: Str) -> Bool { json.decode<Bool>(reply.json_at(path)) }
+
+fn time_at(reply: Reply, path: Str) -> Moment { json.decode<Moment>(reply.json_at(path)) }
+
+test "a student is overdue once they've been back in the queue for as long as the limit" {
+  (limit, pause, is_overdue) = each(("5", 5s, true), ("5", 4s, false), ("null", 5s, false))
+  with_room(limit, room => {
+    room.ann_is_back()
+    wait(pause)
+    _ = sends("bo", index_error)
+    expect room.queue() == if is_overdue { "bo, ann overdue" } else { "bo, ann" }
+  })
+}
+
+test "saying that I'm still stuck begins a new stretch, and keeps my waiting time" {
+  with_room("5", room => {
+    ann = sends("ann", name_error)
+    asked_at = time_at(ann.ticket, "waiting_since")
+    wait(6s)
+    expect room.queue() == "ann overdue"
+    expect time_at(room.tom.get("/queue"), "queue.0.queued_at") == asked_at
+    room.visit_and_finish()
+    wait(6s)
+    sent_at = checkpoint().at
+    ann.is_still_stuck()
+    answered_at = checkpoint().at
+    _ = sends("bo", index_error)
+
+    queue = room.tom.get("/queue")
+    expect time_at(queue, "queue.1.waiting_since") == asked_at
+    queued_at = time_at(queue, "queue.1.queued_at")
+    expect sent_at <= queued_at.ms() <= answered_at and (queued_at - asked_at).seconds() == 12
+    expect room.queue() == "bo, ann"
+  })
+}
+
+test "a change of limit applies at once to those who are waiting" {
+  with_room("null", room => {
+    room.ann_is_back()
+    wait(6s)
+    _ = sends("bo", index_error)
+    for (limit, is_overdue) in [("5", true), ("9", false), ("5", true), ("null", false)] {
+      expect put_limit(room.ida, room.id, limit).status() == 200
+      expect room.queue() == if is_overdue { "bo, ann overdue" } else { "bo, ann" }
+    }
   })
 }
