@@ -1,20 +1,32 @@
 // Who a visit has to go to, in terms of the saved tickets alone. `State.rules` requires this of
 // every route. None of it runs, and it shares only `Problem.matches` with the code that chooses.
-import ./state { State }
+import ./state { State, Visit }
 import ./ticket { TicketKey }
 
 pub spec fn is_waiting(state: State, lab: Str, key: TicketKey) -> Bool {
   key.0 == lab and state.tickets.row(key)?.status == :waiting
 }
 
-// Whether one ticket's student has had less help than the other's, or as much and no shorter a
-// wait.
-spec fn deserves_as_much(state: State, lab: Str, one: TicketKey, other: TicketKey) -> Bool {
+pub spec fn is_overdue(state: State, lab: Str, key: TicketKey, now: Moment) -> Bool {
+  ticket = state.tickets.row(key) else return false
+  seconds = state.labs.row(lab)?.wait_limit else return false
+  stretch_began = ticket.requeued_at else ticket.asked_at
+  is_waiting(state, lab, key) and now.micros() - stretch_began.micros() >= seconds * 1_000_000
+}
+
+// A tie goes to the earlier ticket, which has the lower id.
+spec fn has_waited_as_long(state: State, one: TicketKey, other: TicketKey) -> Bool {
   first = state.tickets.row(one) else return false
   second = state.tickets.row(other) else return false
+  first.asked_at < second.asked_at or (first.asked_at == second.asked_at and one.2 <= other.2)
+}
+
+// The usual order: whether one ticket's student has had less help than the other's, or as much and
+// no shorter a wait.
+spec fn deserves_as_much(state: State, lab: Str, one: TicketKey, other: TicketKey) -> Bool {
   state.help_had(lab, one.1) < state.help_had(lab, other.1)
     or (state.help_had(lab, one.1) == state.help_had(lab, other.1)
-      and first.asked_at <= second.asked_at)
+      and has_waited_as_long(state, one, other))
 }
 
 pub spec fn may_share_visit(state: State, one: TicketKey, other: TicketKey) -> Bool {
@@ -23,35 +35,53 @@ pub spec fn may_share_visit(state: State, one: TicketKey, other: TicketKey) -> B
   not first.is_private and not second.is_private and first.problem.matches(second.problem)
 }
 
-// The group has one to six different tickets from the queue, with the most deserving first.
+// The group has one to six different tickets from the queue. After the first, they're in the usual
+// order.
 pub spec fn is_from_queue(state: State, lab: Str, group: [TicketKey]) -> Bool {
   1 <= group.size <= 6
     and group.all_distinct(key => key)
     and (every key in group { is_waiting(state, lab, key) })
-    and every later in 0..group.size {
-      every earlier in 0..later { deserves_as_much(state, lab, group[earlier], group[later]) }
+    and every later in 1..group.size {
+      every earlier in 1..later { deserves_as_much(state, lab, group[earlier], group[later]) }
     }
 }
 
-// The group's first student deserves the visit as much as `other`. If the two could share it,
-// `other` is left out only of a full group whose members all deserve it as much.
-pub spec fn is_not_passed_over(
-  state: State,
-  lab: Str,
-  group: [TicketKey],
-  other: TicketKey,
-) -> Bool {
+// If `other` could share the first student's visit, they're left out only if the five other places
+// went to students who deserve them as much.
+pub spec fn is_not_left_out(state: State, lab: Str, group: [TicketKey], other: TicketKey) -> Bool {
   lead = group.first() else return false
-  deserves_as_much(state, lab, lead, other)
-    and if may_share_visit(state, lead, other) and not group.has(other) {
-      group.size == 6 and every member in group { deserves_as_much(state, lab, member, other) }
-    }
+  if may_share_visit(state, lead, other) and not group.has(other) {
+    group.size == 6 and every at in 1..6 { deserves_as_much(state, lab, group[at], other) }
+  } else {
+    true
+  }
 }
 
-pub spec fn is_next_group(state: State, lab: Str, group: [TicketKey]) -> Bool {
+spec fn is_first_in_usual_order(state: State, lab: Str, key: TicketKey) -> Bool {
+  every other: TicketKey {
+    if is_waiting(state, lab, other) { deserves_as_much(state, lab, key, other) }
+  }
+}
+
+// Whether a visit that starts now has to be for this student.
+pub spec fn is_next_student(state: State, lab: Str, key: TicketKey, now: Moment) -> Bool {
+  is_anyone_overdue = any other: TicketKey { is_overdue(state, lab, other, now) }
+  if is_anyone_overdue and not state.last_was_out_of_turn(lab) {
+    is_overdue(state, lab, key, now) and every other: TicketKey {
+      if is_overdue(state, lab, other, now) { has_waited_as_long(state, key, other) }
+    }
+  } else {
+    is_first_in_usual_order(state, lab, key)
+  }
+}
+
+pub spec fn is_next_visit(state: State, lab: Str, visit: Visit) -> Bool {
+  group = visit.tickets
   is_from_queue(state, lab, group)
+    and is_next_student(state, lab, group[0], visit.started_at)
+    and visit.is_out_of_turn != is_first_in_usual_order(state, lab, group[0])
     and (every at in 1..group.size { may_share_visit(state, group[0], group[at]) })
     and every other: TicketKey {
-      if is_waiting(state, lab, other) { is_not_passed_over(state, lab, group, other) }
+      if is_waiting(state, lab, other) { is_not_left_out(state, lab, group, other) }
     }
 }

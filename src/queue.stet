@@ -4,42 +4,41 @@ import server/http { Request }
 import server/verbs { Verbs }
 import ./access { Assistant }
 import ./fairness
-import ./state { database, State }
+import ./state { database, State, Visit }
 import ./ticket { TicketKey }
 import ./turns { Waiting }
 
 pub fn add_routes(edit router: http.Router<Text>) { router.read("GET /queue", show) }
 
-// Returns the tickets for the next visit, which are none only if nobody is waiting.
-pub fn next_in(state: State, lab: Str, now: Moment) -> List<TicketKey> {
-  claim if result.is_empty() {
-    every key: TicketKey { not fairness.is_waiting(state, lab, key) }
+// Returns the visit that an assistant would start now, which is none only if nobody is waiting.
+pub fn next_visit(state: State, lab: Str, assistant: Str, now: Moment) -> Visit? {
+  claim if result is some(visit) {
+    fairness.is_next_visit(state, lab, visit) and visit.started_at == now and visit.is_under_way()
   } else {
-    fairness.is_next_group(state, lab, result)
+    every key: TicketKey { not fairness.is_waiting(state, lab, key) }
   }
 
   waiting = waiting_in(state, lab, now)
-  group = turns.next_group(waiting)
-  keys = group.map(one => one.key)
-  if group.is_empty() { return keys }
-
-  prove every one in group { is_as_saved(state, lab, one) }
+  group = try turns.next_group(waiting, state.last_was_out_of_turn(lab))
+  keys = group.members.map(one => one.key)
+  prove every one in group.members { is_as_saved(state, lab, one, now) }
   prove fairness.is_from_queue(state, lab, keys)
   prove every at in 1..keys.size { fairness.may_share_visit(state, keys[0], keys[at]) }
-  prove every one in waiting { fairness.is_not_passed_over(state, lab, keys, one.key) }
-  keys
+  prove every one in waiting { fairness.is_not_left_out(state, lab, keys, one.key) }
+  Visit { assistant, started_at: now, tickets: keys, is_out_of_turn: group.is_out_of_turn }
 }
 
-spec fn is_as_saved(state: State, lab: Str, one: Waiting) -> Bool {
+spec fn is_as_saved(state: State, lab: Str, one: Waiting, now: Moment) -> Bool {
   one.key.0 == lab
     and one.ticket.status is :waiting
     and identical(state.tickets.row(one.key), some(one.ticket))
     and one.minutes_had == state.help_had(lab, one.key.1)
+    and one.is_overdue == fairness.is_overdue(state, lab, one.key, now)
 }
 
 // Returns the tickets that are waiting in a lab, in no useful order.
 fn waiting_in(state: State, lab: Str, now: Moment) -> List<Waiting> {
-  claim every one in result { is_as_saved(state, lab, one) }
+  claim every one in result { is_as_saved(state, lab, one, now) }
   claim result.all_distinct(one => one.key)
 
   // Nobody who is waiting is overlooked.
@@ -53,7 +52,7 @@ fn waiting_in(state: State, lab: Str, now: Moment) -> List<Waiting> {
   keys = state.tickets.keys_in(:under(lab))
   var waiting = List<Waiting>()
   for done, key in keys {
-    invariant every one in waiting { is_as_saved(state, lab, one) }
+    invariant every one in waiting { is_as_saved(state, lab, one, now) }
     invariant every one in waiting {
       every later in done..keys.size { one.key != keys[later] }
     }
@@ -94,6 +93,7 @@ data Place is Json {
   minutes_had: Int,
   queued_at: Moment,
   overdue: Bool,
+  next: Bool,
 }
 
 data QueueView is Json { queue: List<Place> }
@@ -102,11 +102,13 @@ fn show(_: Assistant, request: Request) -> QueueView {
   now = Clock.now()
   database.read(request, state => {
     lab = state.open_lab else return QueueView { queue: [] }
-    QueueView { queue: turns.in_order(waiting_in(state, lab, now)).map(one => place(one)) }
+    queue = turns.in_order(waiting_in(state, lab, now))
+    next = turns.next_place(queue, state.last_was_out_of_turn(lab))
+    QueueView { queue: List.filled_by(queue.size, at => place(queue[at], is_next: next == at)) }
   })
 }
 
-fn place(one: Waiting) -> Place {
+fn place(one: Waiting, is_next: Bool) -> Place {
   Place {
     seat: one.ticket.seat,
     exercise: one.ticket.exercise,
@@ -116,5 +118,6 @@ fn place(one: Waiting) -> Place {
     minutes_had: one.minutes_had,
     queued_at: one.ticket.queued_at(),
     overdue: one.is_overdue,
+    next: is_next,
   }
 }

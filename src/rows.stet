@@ -54,6 +54,12 @@ pub fn State.visits_in(self, lab: Str) -> List<(VisitKey, Visit)> {
   rows
 }
 
+// Whether the lab's last visit to start was out of turn. Visits' ids rise, so it has the last key.
+pub fn State.last_was_out_of_turn(self, lab: Str) -> Bool {
+  for row in @visits.all().under(lab).reversed() { return row.value().is_out_of_turn }
+  false
+}
+
 // A walk that has the wanted rows of a table and no others, in the table's order, is a filter of
 // it.
 proof fn walk_is_filter<K: Exact, V: Exact>(

@@ -37,8 +37,9 @@ pub TicketIndexes is store.Indexes<TicketKey, Ticket> {
 pub data Visit {
   assistant: Text,
   started_at: Moment,
-  tickets: List<TicketKey>,  // the most deserving student's first
+  tickets: List<TicketKey>,  // the one that it's for, and then the rest in the usual order
   minutes: Size? = none,     // its length, once it has finished
+  is_out_of_turn: Bool = false,
 }
 
 pub fn Visit.is_under_way(self) -> Bool { @minutes is none }
@@ -261,7 +262,9 @@ pub State is saved_state.Stored {
       proved require if before.has_no_double_visit() { after.has_no_double_visit() }
       proved require every key: VisitKey {
         if before.visits.row(key) is none and visits.row(key) is some(visit) {
-          before.open_lab == key.0 and fairness.is_next_group(before, key.0, visit.tickets)
+          before.open_lab == key.0
+            and visit.started_at == tx.now
+            and fairness.is_next_visit(before, key.0, visit)
         }
       }
     }

@@ -12,12 +12,18 @@ pub fn is_overdue(ticket: Ticket, limit: WaitLimit?, now: Moment) -> Bool {
   limit is some(seconds) and now - ticket.queued_at() >= Duration.from_seconds(seconds)
 }
 
-spec fn is_as_deserving(one: Waiting, other: Waiting) -> Bool {
-  one.minutes_had < other.minutes_had
-    or (one.minutes_had == other.minutes_had and one.ticket.asked_at <= other.ticket.asked_at)
+spec fn has_waited_as_long(one: Waiting, other: Waiting) -> Bool {
+  one.ticket.asked_at < other.ticket.asked_at
+    or (one.ticket.asked_at == other.ticket.asked_at and one.key.2 <= other.key.2)
 }
 
-// Returns the queue with the most deserving first. Ids rise with time, so they settle a tie.
+spec fn is_as_deserving(one: Waiting, other: Waiting) -> Bool {
+  one.minutes_had < other.minutes_had
+    or (one.minutes_had == other.minutes_had and has_waited_as_long(one, other))
+}
+
+// Returns the queue in the usual order, with the most deserving first. Ids rise with time, so they
+// settle a tie.
 pub fn in_order(waiting: [Waiting]) -> List<Waiting> {
   claim is_permutation(result, waiting)
   claim every later in 0..result.size {
@@ -33,65 +39,99 @@ fn may_join(lead: Waiting, other: Waiting) -> Bool {
     and lead.ticket.problem.matches(other.ticket.problem)
 }
 
-// Returns the students for the next visit: the most deserving, and then those who match them.
-pub fn next_group(waiting: [Waiting]) -> List<Waiting> {
-  claim result.is_empty() == waiting.is_empty()
-  claim result.size <= 6
-  claim every member in result {
-    any one in waiting { identical(one, member) }
-  }
+// Returns the place of the student whom the next visit is for, in a queue that's in the usual
+// order.
+pub fn next_place(queue: [Waiting], last_was_out_of_turn: Bool) -> Size? {
+  oldest = try queue.find_min_by(one => (not one.is_overdue, one.ticket.asked_at, one.key.2[..]))
+  if queue[oldest].is_overdue and not last_was_out_of_turn { oldest } else { 0 }
+}
 
-  claim if waiting.all_distinct(one => one.key) { result.all_distinct(one => one.key) }
+// `members` has the student whom the visit is for, and then those who match them.
+pub data Group { members: List<Waiting>, is_out_of_turn: Bool }
+
+// Returns the students for the next visit.
+pub fn next_group(waiting: [Waiting], last_was_out_of_turn: Bool) -> Group? {
+  claim (result is none) == waiting.is_empty()
+  claim if result is some(group) {
+    is_drawn_from(waiting, group.members)
+      and is_for_next_student(waiting, group, last_was_out_of_turn)
+      and is_filled_fairly(waiting, group.members)
+  }
 
   // Nobody who asked for private help is grouped.
-  claim every member in result {
-    if member.ticket.is_private { result.size == 1 }
-  }
-
-  // The visit goes to the most deserving student, and everyone else in it matches them.
-  claim every other in waiting { is_as_deserving(result[0], other) }
-  claim every at in 1..result.size { result[0].ticket.problem.matches(result[at].ticket.problem) }
-
-  // The group is in the same order, which decides who is charged an odd minute.
-  claim every later in 0..result.size {
-    every earlier in 0..later { is_as_deserving(result[earlier], result[later]) }
-  }
-
-  // A student who matches is left out only if the group is full of students who deserve it as much.
-  claim every other in waiting {
-    if not result[0].ticket.is_private
-        and not other.ticket.is_private
-        and result[0].ticket.problem.matches(other.ticket.problem)
-        and not result.has(other) {
-      result.size == 6 and every member in result { is_as_deserving(member, other) }
+  claim if result is some(group) {
+    every member in group.members {
+      if member.ticket.is_private { group.members.size == 1 }
     }
   }
 
   queue = in_order(waiting)
   proof permutation_distinct(queue, waiting, one => one.key)
-  lead = queue.first() else return []
-  var group: List<Waiting> = [lead]
-  for at in 1..queue.size {
-    invariant 1 <= group.size <= 6 and group[0] == lead
-    invariant every member in group {
-      every later in at..queue.size { is_as_deserving(member, queue[later]) }
+  place = try next_place(queue, last_was_out_of_turn)
+  lead = queue[place]
+  var members: List<Waiting> = [lead]
+  for at, other in queue {
+    invariant 1 <= members.size <= 6 and members[0] == lead
+    invariant every joined in 1..members.size {
+      every later in at..queue.size { is_as_deserving(members[joined], queue[later]) }
     }
 
     invariant if queue.all_distinct(one => one.key) {
-      group.all_distinct(one => one.key) and every member in group {
-        every later in at..queue.size { member.key != queue[later].key }
+      members.all_distinct(one => one.key) and every joined in 1..members.size {
+        every later in at..queue.size { members[joined].key != queue[later].key }
       }
     }
 
     invariant every seen in 0..at {
-      if may_join(lead, queue[seen]) and not group.has(queue[seen]) {
-        group.size == 6 and every member in group { is_as_deserving(member, queue[seen]) }
+      if may_join(lead, queue[seen]) and not members.has(queue[seen]) {
+        members.size == 6 and every joined in 1..6 { is_as_deserving(members[joined], queue[seen]) }
       }
     }
 
-    other = queue[at]
-    if group.size < largest_group and may_join(lead, other) { group.push(other) }
+    if at != place and members.size < largest_group and may_join(lead, other) {
+      members.push(other)
+    }
   }
 
-  group
+  Group { members, is_out_of_turn: place != 0 }
+}
+
+spec fn is_drawn_from(waiting: [Waiting], members: [Waiting]) -> Bool {
+  1 <= members.size <= 6
+    and (every member in members {
+      any one in waiting { identical(one, member) }
+    })
+    and if waiting.all_distinct(one => one.key) { members.all_distinct(one => one.key) }
+}
+
+spec fn is_for_next_student(waiting: [Waiting], group: Group, last_was_out_of_turn: Bool) -> Bool {
+  lead = group.members.first() else return false
+  is_right_student = if waiting.any(one => one.is_overdue) and not last_was_out_of_turn {
+    lead.is_overdue and every other in waiting {
+      if other.is_overdue { has_waited_as_long(lead, other) }
+    }
+  } else {
+    not group.is_out_of_turn
+  }
+
+  is_right_student
+    and group.is_out_of_turn == any other in waiting { not is_as_deserving(lead, other) }
+}
+
+// The rest match the first, and are in the usual order. A student who matches is left out only if
+// the five other places went to students who deserve them as much.
+spec fn is_filled_fairly(waiting: [Waiting], members: [Waiting]) -> Bool {
+  lead = members.first() else return false
+  (every at in 1..members.size { lead.ticket.problem.matches(members[at].ticket.problem) })
+    and (every later in 1..members.size {
+      every earlier in 1..later { is_as_deserving(members[earlier], members[later]) }
+    })
+    and every other in waiting {
+      if not lead.ticket.is_private
+          and not other.ticket.is_private
+          and lead.ticket.problem.matches(other.ticket.problem)
+          and not members.has(other) {
+        members.size == 6 and every at in 1..6 { is_as_deserving(members[at], other) }
+      }
+    }
 }

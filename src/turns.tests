@@ -23,7 +23,12 @@ fn student(
 
 fn names(queue: [Waiting]) -> Text { queue.map(one => one.key.1).join(" ") }
 
-expect next_group([]) == []
+fn visited(waiting: [Waiting], last_was_out_of_turn: Bool = false) -> Text {
+  group = next_group(waiting, last_was_out_of_turn) else return "nobody"
+  names(group.members) + if group.is_out_of_turn { ", out of turn" } else { "" }
+}
+
+expect visited([]) == "nobody"
 
 test "the least help comes first, and then the longest wait" {
   waiting = [student("ann", 1, minutes_had: 5), student("bo", 9), student("cy", 4)]
@@ -47,21 +52,34 @@ test "a student is overdue once their present stretch has lasted the limit" {
 
 test "a group has the students who match its first" {
   waiting = [student("cy", 3), student("bo", 2, error_text: "EOFError"), student("ann", 1)]
-  expect names(next_group(waiting)) == "ann cy"
+  expect visited(waiting) == "ann cy"
 }
 
 test "a large group doesn't go ahead of one student who has had less help" {
   waiting = [student("ann", 1, 2), student("bo", 2, 2), student("cy", 3, 1, "EOFError")]
-  expect names(next_group(waiting)) == "cy"
+  expect visited(waiting) == "cy"
 }
 
 test "a private student neither leads a group nor joins one" {
   (ann, bo) = (student("ann", 2), student("bo", 4))
-  expect names(next_group([ann, bo, student("pia", 1, is_private: true)])) == "pia"
-  expect names(next_group([ann, bo, student("pia", 3, is_private: true)])) == "ann bo"
+  expect visited([ann, bo, student("pia", 1, is_private: true)]) == "pia"
+  expect visited([ann, bo, student("pia", 3, is_private: true)]) == "ann bo"
 }
 
 test "a full group has the six who deserve it most" {
   waiting = List.filled_by(8, at => student("s{at}", at, minutes_had: if at == 2 { 1 } else { 0 }))
-  expect names(next_group(waiting)) == "s0 s1 s3 s4 s5 s6"
+  expect visited(waiting) == "s0 s1 s3 s4 s5 s6"
+}
+
+test "of overdue students who asked at the same moment, the earlier ticket goes out of turn" {
+  // Bo's ticket is the earlier, though Ann has had less help and has the lower account id.
+  ann = Waiting { ..student("ann", 1, 1, "EOFError", is_overdue: true), key: ("lab", "ann", "2") }
+  bo = Waiting { ..student("bo", 1, 2, "OSError", is_overdue: true), key: ("lab", "bo", "1") }
+  expect visited([ann, bo, student("cy", 5)]) == "bo, out of turn"
+  expect visited([ann, bo, student("cy", 5)], last_was_out_of_turn: true) == "cy"
+}
+
+test "a student who has waited longer, but isn't overdue, doesn't go out of turn" {
+  (ann, bo) = (student("ann", 1, 1, "EOFError"), student("bo", 2, 2, "OSError", is_overdue: true))
+  expect visited([ann, bo, student("cy", 5)]) == "bo, out of turn"
 }

@@ -23,6 +23,7 @@ data VisitView is Json {
   id: Text,
   assistant: Text,
   started_at: Moment,
+  out_of_turn: Bool,
   minutes: Size?,
   shares: List<Size>?,
   tickets: List<TicketView>,
@@ -33,6 +34,7 @@ fn view(state: State, id: Str, visit: Visit, take shares: List<Size>? = none) ->
     id,
     assistant: visit.assistant,
     started_at: visit.started_at,
+    out_of_turn: visit.is_out_of_turn,
     minutes: visit.minutes,
     shares,
     tickets: visit.tickets.map(key => tickets.view(key.2, state.ticket(key))),
@@ -57,11 +59,8 @@ fn start(by: Assistant, request: Request) -> Response {
       fail error.conflict("Finish your visit first.", code: "visit_under_way")
     }
 
-    group = queue.next_in(state, lab, tx.now)
-    if group.is_empty() { return http.empty(204) }
-
+    visit = queue.next_visit(state, lab, tx.user_id, tx.now) else return http.empty(204)
     id = tx.new_id()
-    visit = Visit { assistant: tx.user_id, started_at: tx.now, tickets: group }
     state.visits.insert((lab, id), visit)
     spec unvisited = state.tickets
     for at, key in visit.tickets {

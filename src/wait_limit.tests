@@ -1,6 +1,7 @@
 // These tests run the real server, in a lab with a wait limit.
 import json
-import server/scenarios { Reply, TestClient, anonymous, checkpoint, kill, start, wait }
+import tasks
+import server/scenarios { Reply, TestClient, anonymous, checkpoint, kill, move_clock, start, wait }
 import ./main
 import ./scene {
   answer, ask, assistant, finish, instructor, open_lab, seats, server_settings, sign_up,
@@ -144,16 +145,22 @@ fn Room.ann_is_back(self, private: Bool = false) {
   ann.is_still_stuck()
 }
 
-// Returns the places and their marks, as in "bo, ann overdue".
+// Returns the places and their marks, as in "bo, ann overdue next".
 fn Room.queue(self) -> Text {
   reply = @tom.get("/queue")
   places = List.filled_by(reply.int_at("queue.size"), at => {
     var place = reply.text_at("queue.{at}.seat")
     if is_true(reply, "queue.{at}.overdue") { place.add(" overdue") }
+    if is_true(reply, "queue.{at}.next") { place.add(" next") }
     place
   })
 
   places.join(", ")
+}
+
+// Returns a visit's students, as in "ann bo" or "ann bo, out of turn".
+fn listing(visit: Reply) -> Text {
+  seats(visit, "tickets") + if is_true(visit, "out_of_turn") { ", out of turn" } else { "" }
 }
 
 fn is_true(reply: Reply, path: Str) -> Bool { json.decode<Bool>(reply.json_at(path)) }
@@ -166,7 +173,9 @@ test "a student is overdue once they've been back in the queue for as long as th
     room.ann_is_back()
     wait(pause)
     _ = sends("bo", index_error)
-    expect room.queue() == if is_overdue { "bo, ann overdue" } else { "bo, ann" }
+    expect room.queue() == if is_overdue { "bo, ann overdue next" } else { "bo next, ann" }
+    expect listing(room.tom.post("/visits", ""))
+      == if is_overdue { "ann, out of turn" } else { "bo" }
   })
 }
 
@@ -175,9 +184,9 @@ test "saying that I'm still stuck begins a new stretch, and keeps my waiting tim
     ann = sends("ann", name_error)
     asked_at = time_at(ann.ticket, "waiting_since")
     wait(6s)
-    expect room.queue() == "ann overdue"
+    expect room.queue() == "ann overdue next"
     expect time_at(room.tom.get("/queue"), "queue.0.queued_at") == asked_at
-    room.visit_and_finish()
+    expect listing(finish(room.tom, room.tom.post("/visits", ""))) == "ann"
     wait(6s)
     sent_at = checkpoint().at
     ann.is_still_stuck()
@@ -188,7 +197,8 @@ test "saying that I'm still stuck begins a new stretch, and keeps my waiting tim
     expect time_at(queue, "queue.1.waiting_since") == asked_at
     queued_at = time_at(queue, "queue.1.queued_at")
     expect sent_at <= queued_at.ms() <= answered_at and (queued_at - asked_at).seconds() == 12
-    expect room.queue() == "bo, ann"
+    expect room.queue() == "bo next, ann"
+    expect listing(room.tom.post("/visits", "")) == "bo"
   })
 }
 
@@ -199,7 +209,91 @@ test "a change of limit applies at once to those who are waiting" {
     _ = sends("bo", index_error)
     for (limit, is_overdue) in [("5", true), ("9", false), ("5", true), ("null", false)] {
       expect put_limit(room.ida, room.id, limit).status() == 200
-      expect room.queue() == if is_overdue { "bo, ann overdue" } else { "bo, ann" }
+      expect room.queue() == if is_overdue { "bo, ann overdue next" } else { "bo next, ann" }
     }
+  })
+}
+
+// ## Who goes next
+
+// Both are overdue. Ann asked first, but Cy's present stretch is the longer.
+fn Room.two_are_overdue_and_two_are_new(self) {
+  ann = sends("ann", name_error)
+  @visit_and_finish()
+  cy = sends("cy", "ZeroDivisionError: division by zero")
+  @visit_and_finish()
+  cy.is_still_stuck()
+  wait(1s)
+  ann.is_still_stuck()
+  wait(6s)
+  _ = sends("bo", index_error)
+  _ = sends("dee", "KeyboardInterrupt")
+}
+
+test "visits go out of turn and in turn alternately, across assistants and restarts" {
+  with_room("5", room => {
+    room.two_are_overdue_and_two_are_new()
+    expect room.queue() == "bo, dee, ann overdue next, cy overdue"
+    toms = room.tom.post("/visits", "")
+    expect listing(toms) == "ann, out of turn"
+
+    kill()
+    start([])
+    expect room.uma.get("/visits").json_at("visits") == "[{toms.body}]"
+    expect room.queue() == "bo next, dee, cy overdue"
+    umas = room.uma.post("/visits", "")
+    expect listing(umas) == "bo"
+
+    // It's the last to start that counts, and not the last to finish.
+    expect listing(finish(room.uma, umas)) == "bo"
+    expect listing(finish(room.tom, toms)) == "ann, out of turn"
+    expect listing(room.tom.post("/visits", "")) == "cy, out of turn"
+    expect listing(room.uma.post("/visits", "")) == "dee"
+  })
+}
+
+test "neither a change of limit nor one of the clock lets two visits in a row go out of turn" {
+  with_room("5", room => {
+    room.two_are_overdue_and_two_are_new()
+    wait(5m)
+    move_clock(-2m)
+    expect listing(finish(room.tom, room.tom.post("/visits", ""))) == "ann, out of turn"
+    for limit in ["null", "1"] { expect put_limit(room.ida, room.id, limit).status() == 200 }
+    move_clock(-2m)
+    expect listing(room.tom.post("/visits", "")) == "bo"
+    expect listing(room.uma.post("/visits", "")) == "cy, out of turn"
+  })
+}
+
+test "of two assistants who ask at once, just one goes out of turn" {
+  with_room("5", room => {
+    room.two_are_overdue_and_two_are_new()
+    helpers = [room.tom, room.uma]
+    visits =
+      simulate(only: [], () => tasks.map_index(2, at => listing(helpers[at].post("/visits", ""))))
+    expect visits.sorted() == ["ann, out of turn", "bo"]
+  })
+}
+
+// They all match Ann.
+fn Room.six_come_after_ann(self, private: Bool) {
+  @ann_is_back(private)
+  wait(6s)
+  for number in 1..=6 { _ = sends("s{number}", name_error) }
+}
+
+test "a visit that's out of turn lists its student first, and is filled in the usual order" {
+  with_room("5", room => {
+    room.six_come_after_ann(private: false)
+    expect listing(room.tom.post("/visits", "")) == "ann s1 s2 s3 s4 s5, out of turn"
+    expect room.queue() == "s6 next"
+  })
+}
+
+test "a private student who is overdue is visited alone" {
+  with_room("5", room => {
+    room.six_come_after_ann(private: true)
+    expect listing(room.tom.post("/visits", "")) == "ann, out of turn"
+    expect listing(room.uma.post("/visits", "")) == "s1 s2 s3 s4 s5 s6"
   })
 }
