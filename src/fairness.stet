@@ -46,6 +46,17 @@ pub spec fn is_from_queue(state: State, lab: Str, group: [TicketKey]) -> Bool {
     }
 }
 
+// `lead_rank` is the first ticket's place among them in that order, which decides the odd minutes.
+pub spec fn is_ranked(state: State, lab: Str, group: [TicketKey], lead_rank: Size) -> Bool {
+  lead_rank < group.size and every at in 1..group.size {
+    if at <= lead_rank {
+      deserves_as_much(state, lab, group[at], group[0])
+    } else {
+      deserves_as_much(state, lab, group[0], group[at])
+    }
+  }
+}
+
 // If `other` could share the first student's visit, they're left out only if the five other places
 // went to students who deserve them as much.
 pub spec fn is_not_left_out(state: State, lab: Str, group: [TicketKey], other: TicketKey) -> Bool {
@@ -78,6 +89,7 @@ pub spec fn is_next_student(state: State, lab: Str, key: TicketKey, now: Moment)
 pub spec fn is_next_visit(state: State, lab: Str, visit: Visit) -> Bool {
   group = visit.tickets
   is_from_queue(state, lab, group)
+    and is_ranked(state, lab, group, visit.lead_rank)
     and is_next_student(state, lab, group[0], visit.started_at)
     and visit.is_out_of_turn != is_first_in_usual_order(state, lab, group[0])
     and (every at in 1..group.size { may_share_visit(state, group[0], group[at]) })

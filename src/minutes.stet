@@ -34,3 +34,15 @@ pub fn divide(minutes: Size, members: Size) -> List<Size> {
 
   shares
 }
+
+// Returns the shares as a visit lists its members. It starts with the student whom it's for, though
+// `lead_rank` of the others are ahead of them for an odd minute.
+pub fn divide_as_listed(minutes: Size, members: Size, lead_rank: Size) -> List<Size> {
+  require lead_rank < members
+  claim result.size == members and result.sum() == minutes
+
+  var shares = divide(minutes, members)
+  leads_share = shares.remove(lead_rank)
+  shares.insert(0, leads_share)
+  shares
+}

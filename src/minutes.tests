@@ -8,3 +8,8 @@ expect divide(12, 4) == [3, 3, 3, 3]
 expect divide(2, 6) == [1, 1, 0, 0, 0, 0]
 expect divide(7, 1) == [7]
 expect divide(0, 2) == [0, 0]
+
+expect divide_as_listed(5, 3, lead_rank: 0) == [2, 2, 1]
+expect divide_as_listed(4, 3, lead_rank: 1) == [1, 2, 1]
+expect divide_as_listed(5, 3, lead_rank: 1) == [2, 2, 1]
+expect divide_as_listed(5, 3, lead_rank: 2) == [1, 2, 2]

@@ -25,7 +25,13 @@ pub fn next_visit(state: State, lab: Str, assistant: Str, now: Moment) -> Visit?
   prove fairness.is_from_queue(state, lab, keys)
   prove every at in 1..keys.size { fairness.may_share_visit(state, keys[0], keys[at]) }
   prove every one in waiting { fairness.is_not_left_out(state, lab, keys, one.key) }
-  Visit { assistant, started_at: now, tickets: keys, is_out_of_turn: group.is_out_of_turn }
+  Visit {
+    assistant,
+    started_at: now,
+    tickets: keys,
+    lead_rank: group.lead_rank,
+    is_out_of_turn: group.is_out_of_turn,
+  }
 }
 
 spec fn is_as_saved(state: State, lab: Str, one: Waiting, now: Moment) -> Bool {

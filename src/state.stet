@@ -40,6 +40,7 @@ pub data Visit {
   tickets: List<TicketKey>,  // the one that it's for, and then the rest in the usual order
   minutes: Size? = none,     // its length, once it has finished
   is_out_of_turn: Bool = false,
+  lead_rank: Size = 0,  // how many of the rest were ahead of the first in the usual order
 }
 
 pub fn Visit.is_under_way(self) -> Bool { @minutes is none }
@@ -240,7 +241,7 @@ pub State is saved_state.Stored {
 
     in_shares = visits.all_changes(before.visits, (_, _, now) => {
       visit = now else return true
-      charges_shares(before, after, visit.tickets, visit.minutes else return true)
+      charges_shares(before, after, visit, visit.minutes else return true)
     })
 
     kept_in_shares = tx.keeps_rule("a visit charges each of its students their share", in_shares)
@@ -311,23 +312,25 @@ fn starts_or_finishes(old_visit: Visit?, new_visit: Visit?) -> Bool {
   was.is_under_way() and now == Visit { ..was, minutes: now.minutes }
 }
 
-fn charges_shares(before: State, after: State, keys: [TicketKey], length: Size) -> Bool {
-  claim result == every at, key in keys {
-    is_charged(before, after, key, share_of(length, keys.size, at))
+fn charges_shares(before: State, after: State, visit: Visit, length: Size) -> Bool {
+  claim result == every at, key in visit.tickets {
+    is_charged(before, after, key, share_of(length, visit.tickets.size, visit.lead_rank, at))
   }
 
-  for at, key in keys {
-    if not is_charged(before, after, key, share_of(length, keys.size, at)) { return false }
+  for at, key in visit.tickets {
+    share = share_of(length, visit.tickets.size, visit.lead_rank, at)
+    if not is_charged(before, after, key, share) { return false }
   }
 
   true
 }
 
-// This checks `minutes.divide`, so it doesn't call it.
-pub fn share_of(length: Size, members: Size, at: Size) -> Size {
+// The odd minutes go by the usual order. This checks `minutes.divide`, so it doesn't call it.
+pub fn share_of(length: Size, members: Size, lead_rank: Size, at: Size) -> Size {
   require at < members
 
-  length / members + if at < length % members { 1 } else { 0 }
+  rank = if at == 0 { lead_rank } else if at <= lead_rank { at - 1 } else { at }
+  length / members + if rank < length % members { 1 } else { 0 }
 }
 
 // Whether a ticket has been visited, and charged just this share.

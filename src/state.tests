@@ -310,6 +310,17 @@ test "a visit charges each of its students their share" {
   expect broken_by_charging([("ann", 3), ("pia", 2)]) == rule
 }
 
+test "the odd minute goes by the usual order, and not to whoever is listed first" {
+  var before = busy_monday()
+  edit_visit(edit before, "tom", visit => visit.lead_rank = 1)
+  (anns, bos) = each((2, 3), (3, 2))
+  broken = broken_by(before, "tom", assistant_role, state => {
+    finish_toms_visit(edit state, [("ann", anns), ("bo", bos)])
+  })
+
+  expect broken == if bos == 3 { none } else { "a visit charges each of its students their share" }
+}
+
 test "only its own visit charges a ticket" {
   rule = "only its own visit charges a ticket"
   var before = busy_monday()

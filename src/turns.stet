@@ -46,8 +46,9 @@ pub fn next_place(queue: [Waiting], last_was_out_of_turn: Bool) -> Size? {
   if queue[oldest].is_overdue and not last_was_out_of_turn { oldest } else { 0 }
 }
 
-// `members` has the student whom the visit is for, and then those who match them.
-pub data Group { members: List<Waiting>, is_out_of_turn: Bool }
+// `members` has the student whom the visit is for, and then those who match them. `lead_rank` of
+// those are ahead of that student in the usual order.
+pub data Group { members: List<Waiting>, lead_rank: Size, is_out_of_turn: Bool }
 
 // Returns the students for the next visit.
 pub fn next_group(waiting: [Waiting], last_was_out_of_turn: Bool) -> Group? {
@@ -56,6 +57,7 @@ pub fn next_group(waiting: [Waiting], last_was_out_of_turn: Bool) -> Group? {
     is_drawn_from(waiting, group.members)
       and is_for_next_student(waiting, group, last_was_out_of_turn)
       and is_filled_fairly(waiting, group.members)
+      and is_ranked(group)
   }
 
   // Nobody who asked for private help is grouped.
@@ -69,7 +71,7 @@ pub fn next_group(waiting: [Waiting], last_was_out_of_turn: Bool) -> Group? {
   proof permutation_distinct(queue, waiting, one => one.key)
   place = try next_place(queue, last_was_out_of_turn)
   lead = queue[place]
-  var members: List<Waiting> = [lead]
+  var members: List<Waiting> = [lead], lead_rank: Size = 0
   for at, other in queue {
     invariant 1 <= members.size <= 6 and members[0] == lead
     invariant every joined in 1..members.size {
@@ -90,10 +92,11 @@ pub fn next_group(waiting: [Waiting], last_was_out_of_turn: Bool) -> Group? {
 
     if at != place and members.size < largest_group and may_join(lead, other) {
       members.push(other)
+      if at < place { lead_rank += 1 }
     }
   }
 
-  Group { members, is_out_of_turn: place != 0 }
+  Group { members, lead_rank, is_out_of_turn: place != 0 }
 }
 
 spec fn is_drawn_from(waiting: [Waiting], members: [Waiting]) -> Bool {
@@ -134,4 +137,15 @@ spec fn is_filled_fairly(waiting: [Waiting], members: [Waiting]) -> Bool {
         members.size == 6 and every at in 1..6 { is_as_deserving(members[at], other) }
       }
     }
+}
+
+// The first member's place in the usual order decides who is charged an odd minute.
+spec fn is_ranked(group: Group) -> Bool {
+  group.lead_rank < group.members.size and every at in 1..group.members.size {
+    if at <= group.lead_rank {
+      is_as_deserving(group.members[at], group.members[0])
+    } else {
+      is_as_deserving(group.members[0], group.members[at])
+    }
+  }
 }

@@ -127,14 +127,20 @@ fn end_visit(edit state: State, lab: Str, id: Str, take visit: Visit, length: Si
 
   visit.minutes = length
   state.visits.put((lab, id), visit)
-  shares = charge_students(edit state, lab, visit.tickets, length)
+  shares = charge_students(edit state, lab, visit.tickets, visit.lead_rank, length)
   view(state, id, visit, shares)
 }
 
 // Gives each ticket its share of a visit's length, and leaves it for its student to answer. Returns
 // the shares.
-fn charge_students(edit state: State, lab: Str, keys: [TicketKey], length: Size) -> List<Size> {
-  shares = minutes.divide(length, keys.size)
+fn charge_students(
+  edit state: State,
+  lab: Str,
+  keys: [TicketKey],
+  lead_rank: Size,
+  length: Size,
+) -> List<Size> {
+  shares = minutes.divide_as_listed(length, keys.size, lead_rank)
   for at, key in keys {
     invariant every other: Text {
       state.minutes_charged_in(other)

@@ -285,8 +285,34 @@ fn Room.six_come_after_ann(self, private: Bool) {
 test "a visit that's out of turn lists its student first, and is filled in the usual order" {
   with_room("5", room => {
     room.six_come_after_ann(private: false)
-    expect listing(room.tom.post("/visits", "")) == "ann s1 s2 s3 s4 s5, out of turn"
+    visit = room.tom.post("/visits", "")
+    expect listing(visit) == "ann s1 s2 s3 s4 s5, out of turn"
     expect room.queue() == "s6 next"
+
+    finished = finish(room.tom, visit)
+    expect finished.int_at("minutes") == 1 and finished.json_at("shares") == "[0,1,0,0,0,0]"
+  })
+}
+
+test "the student whom a visit is for gets an odd minute in their usual place" {
+  (length, shares) = each((1, "[0,1,0]"), (2, "[1,1,0]"), (3, "[1,1,1]"))
+  with_room("5", room => {
+    (ann, cy) = (sends("ann", name_error), sends("cy", name_error))
+    first = room.tom.post("/visits", "")
+    wait(90s)
+    expect finish(room.tom, first).json_at("shares") == "[1,1]"
+    ann.is_still_stuck()
+    cy.is_still_stuck()
+    wait(6s)
+    _ = sends("bo", name_error)
+
+    // The usual order is Bo, Ann, Cy.
+    second = room.tom.post("/visits", "")
+    expect listing(second) == "ann bo cy, out of turn"
+    wait(3m)
+    kill()
+    start([])
+    expect finish(room.tom, second, "?minutes={length}").json_at("shares") == shares
   })
 }
 
