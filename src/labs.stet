@@ -59,7 +59,13 @@ fn open(caller: Instructor, request: Request, new: NewLab) -> Response {
     }
 
     id = tx.new_id()
-    lab = Lab { title: new.title, opened_at: tx.now, wait_limit: new.wait_limit_seconds }
+    lab = Lab {
+      title: new.title,
+      opened_at: tx.now,
+      wait_limit: new.wait_limit_seconds,
+      times_stretches: true,
+    }
+
     state.labs.insert(id, lab)
     state.open_lab = id
     Created(view(id, lab)).respond()

@@ -530,10 +530,10 @@ test "the report ranks a lab's problems by their minutes, and outlasts the lab" 
     expect report.int_at("problems.size") == 2
     expect report.json_at("problems.0")
       == `{"exercise":"3","problem":"IndexError: list index out of range","minutes":7,`
-        + `"students":2,"unstuck":1,"withdrawn":1,"still_open":1}`
+        + `"students":2,"unstuck":1,"withdrawn":1,"still_open":1,"longest_wait_seconds":90}`
     expect report.json_at("problems.1")
       == `{"exercise":"3","problem":"KeyError: _","minutes":2,`
-        + `"students":1,"unstuck":0,"withdrawn":0,"still_open":1}`
+        + `"students":1,"unstuck":0,"withdrawn":0,"still_open":1,"longest_wait_seconds":0}`
 
     expect ida.get("/labs/{next_lab}/report").int_at("problems.0.minutes") == 0
     expect ida.get("/labs/unknown/report").status() == 404

@@ -9,8 +9,9 @@ import ./state { database, Lab, State, TicketRow }
 
 pub fn add_routes(edit router: http.Router<Text>) { router.read("GET /labs/:id/report", show) }
 
-// The last three are counts of tickets. In a closed lab, `still_open` are those that it ended on.
-data Line is Json {
+// `unstuck`, `withdrawn` and `still_open` count tickets. In a closed lab, the last are those that
+// it ended on.
+data Line {
   exercise: Text,
   problem: Text,
   minutes: Int,
@@ -18,18 +19,31 @@ data Line is Json {
   unstuck: Int,
   withdrawn: Int,
   still_open: Int,
+  longest_wait_seconds: Int?,
 }
+
+Line is Json { writes_null = true }
 
 spec fn tickets_counted(line: Line) -> Int { line.unstuck + line.withdrawn + line.still_open }
 
-// `visits` and `minutes` leave out the visits that are under way.
-data Report is Json { lab: LabView, visits: Int, minutes: Int, problems: List<Line> }
-
-fn show(_: Instructor, request: Request, id: Str) -> Report {
-  database.read(request, state => report_on(state, id, error.found(state.labs.get(id))))
+// `visits`, `out_of_turn_visits` and `minutes` leave out the visits that are under way.
+data Report {
+  lab: LabView,
+  visits: Int,
+  out_of_turn_visits: Int,
+  minutes: Int,
+  longest_wait_seconds: Int?,
+  problems: List<Line>,
 }
 
-fn report_on(state: State, id: Str, lab: Lab) -> Report {
+Report is Json { writes_null = true }
+
+fn show(_: Instructor, request: Request, id: Str) -> Report {
+  now = Clock.now()
+  database.read(request, state => report_on(state, id, error.found(state.labs.get(id)), now))
+}
+
+fn report_on(state: State, id: Str, lab: Lab, now: Moment) -> Report {
   // Each of the lab's tickets is counted once, and so are its minutes.
   claim result.problems.sum(line => tickets_counted(line)) == state.rows_in(id).size
   claim result.problems.sum(line => line.minutes) == state.rows_in(id).sum(row => row.1.minutes)
@@ -51,8 +65,22 @@ fn report_on(state: State, id: Str, lab: Lab) -> Report {
   minutes = visits.sum(row => row.1.minutes else 0)
   prove minutes == state.minutes_visited_in(id)
   prove state.rows_in(id).sum(row => row.1.minutes) == state.minutes_charged_in(id)
-  problems = ranked(tally_topics(state, id)).map(tally => tally.line)
-  Report { lab: labs.view(id, lab), visits: finished, minutes, problems }
+  problems = ranked(tally_topics(state, id, now)).map(tally => tally.line)
+  Report {
+    lab: labs.view(id, lab),
+    visits: finished,
+    out_of_turn_visits: visits.count(row => row.1.is_out_of_turn and not row.1.is_under_way()),
+    minutes,
+    longest_wait_seconds: longest_wait_seconds(lab, state.tickets_in(id), now),
+    problems,
+  }
+}
+
+// Closing a lab leaves its tickets as they were, so their stretches are ended here.
+fn longest_wait_seconds(lab: Lab, rows: [TicketRow], now: Moment) -> Int? {
+  if not lab.times_stretches { return none }
+  until = lab.closed_at else now
+  rows.map(row => row.1.longest_stretch(until).seconds()).max() else 0
 }
 
 data Tally { topic: Text, line: Line }
@@ -81,7 +109,7 @@ spec fn adds_up(line: Line, rows: [TicketRow]) -> Bool {
     and tickets_counted(line) == rows.size
 }
 
-fn tally_topics(state: State, lab: Str) -> List<Tally> {
+fn tally_topics(state: State, lab: Str, now: Moment) -> List<Tally> {
   claim every tally in result {
     adds_up(tally.line, state.rows_in(lab).filter(row => row.1.topic == tally.topic))
   }
@@ -114,13 +142,16 @@ fn tally_topics(state: State, lab: Str) -> List<Tally> {
     invariant tallies.sum(tally => tickets_counted(tally.line))
       == groups[..done].sum(one => one.value.size)
 
-    tallies.push(Tally { topic: group.key, line: line_for(state, lab, group.key, group.value) })
+    tallies.push(Tally {
+      topic: group.key,
+      line: line_for(state, lab, group.key, group.value, now),
+    })
   }
 
   tallies
 }
 
-fn line_for(state: State, lab: Str, topic: Str, rows: [TicketRow]) -> Line {
+fn line_for(state: State, lab: Str, topic: Str, rows: [TicketRow], now: Moment) -> Line {
   claim adds_up(result, rows)
 
   problem = state.topics.get((lab, topic)) else panic("a topic is never removed")
@@ -132,5 +163,6 @@ fn line_for(state: State, lab: Str, topic: Str, rows: [TicketRow]) -> Line {
     unstuck: rows.count(row => row.1.status is :unstuck),
     withdrawn: rows.count(row => row.1.status is :withdrawn),
     still_open: rows.count(row => row.1.status.is_open),
+    longest_wait_seconds: longest_wait_seconds(state.lab(lab), rows, now),
   }
 }

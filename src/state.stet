@@ -22,6 +22,7 @@ pub data Lab {
   opened_at: Moment,
   closed_at: Moment? = none,
   wait_limit: WaitLimit? = none,
+  times_stretches: Bool = false,  // false if it was opened before tickets kept their longest one
 }
 
 pub data TicketIndexes { open: store.Index<(Text, Text)> }  // by lab and student
@@ -276,17 +277,26 @@ pub State is saved_state.Stored {
 fn stays_as_asked(old_ticket: Ticket?, new_ticket: Ticket?) -> Bool {
   was = old_ticket else return true
   new_ticket is some(now)
-    and now
-      == Ticket { ..was, status: now.status, minutes: now.minutes, requeued_at: now.requeued_at }
+    and now == Ticket {
+      ..was,
+      status: now.status,
+      minutes: now.minutes,
+      requeued_at: now.requeued_at,
+      longest_ended_stretch: now.longest_ended_stretch,
+    }
 }
 
-// A stretch begins just when a ticket joins the queue. This checks `Ticket.move_to`, so it doesn't
-// call it.
+// A stretch begins just when a ticket joins the queue, and ends when it leaves. This checks
+// `Ticket.move_to`, so it doesn't call it.
 fn is_timed(old_ticket: Ticket?, new_ticket: Ticket?, time: Moment) -> Bool {
   now = new_ticket else return true
-  was = old_ticket else return now.requeued_at is none
+  was = old_ticket else return now.requeued_at is none and now.longest_ended_stretch == 0s
   rejoins = was.status is not :waiting and now.status is :waiting
-  now.requeued_at == if rejoins { some(time) } else { was.requeued_at }
+  leaves = was.status is :waiting and now.status is not :waiting
+  stretch = time - (was.requeued_at else was.asked_at)
+  is_longest = leaves and stretch > was.longest_ended_stretch
+  now.requeued_at == (if rejoins { some(time) } else { was.requeued_at })
+    and now.longest_ended_stretch == if is_longest { stretch } else { was.longest_ended_stretch }
 }
 
 // Nothing follows `unstuck` or `withdrawn`, so an old waiting time can't be used again. This checks

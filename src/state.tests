@@ -192,6 +192,21 @@ test "a stretch begins just when a ticket joins the queue" {
   expect broken == rule
 }
 
+test "a stretch is counted just when its ticket leaves the queue" {
+  rule = "a ticket times each of its stretches"
+  expect broken_by_asking(Ticket { ..new_ticket(), longest_ended_stretch: 1s }) == rule
+
+  var before = monday()
+  edit_ticket(edit before, "ann", ticket => ticket.requeued_at = Moment.epoch() - 9s)
+  (status, counted) = (each(Status.waiting, Status.withdrawn), each(0s, 9s, 10s))
+  broken = broken_by(before, "ann", 0, state => edit_ticket(edit state, "ann", ticket => {
+    ticket.status = status
+    ticket.longest_ended_stretch = counted
+  }))
+
+  expect broken == if counted == (if status is :waiting { 0s } else { 9s }) { none } else { rule }
+}
+
 test "only its student speaks for a ticket" {
   rule = "only its student speaks for a ticket"
   expect broken_by(monday(), "ann", 0, withdraw_ann) is none

@@ -31,13 +31,21 @@ pub data Ticket {
   status: Status = :waiting,
   minutes: Size = 0,            // its share of each visit that it has had
   requeued_at: Moment? = none,  // when its student last said that they're still stuck
+  longest_ended_stretch: Duration = 0s,
 }
 
 // When its latest stretch began. A stretch is one unbroken time in the queue.
 pub fn Ticket.queued_at(self) -> Moment { @requeued_at else @asked_at }
 
-// Changes the status, which may begin a stretch.
+// If it's waiting, its present stretch counts up to `until`.
+pub fn Ticket.longest_stretch(self, until: Moment) -> Duration {
+  if @status is not :waiting { return @longest_ended_stretch }
+  max(@longest_ended_stretch, until - @queued_at())
+}
+
+// Changes the status, which may end a stretch or begin one.
 pub fn Ticket.move_to(edit self, status: Status, now: Moment) {
+  @longest_ended_stretch = @longest_stretch(until: now)
   if status is :waiting { @requeued_at = now }
   @status = status
 }

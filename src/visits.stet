@@ -74,7 +74,7 @@ fn start(by: Assistant, request: Request) -> Response {
       }
 
       var ticket = state.ticket(key)
-      ticket.status = :being_helped
+      ticket.move_to(:being_helped, tx.now)
       state.tickets.put(key, ticket)
     }
 

@@ -163,6 +163,8 @@ fn listing(visit: Reply) -> Text {
   seats(visit, "tickets") + if is_true(visit, "out_of_turn") { ", out of turn" } else { "" }
 }
 
+fn Room.report(self) -> Reply { @ida.get("/labs/{@id}/report") }
+
 fn is_true(reply: Reply, path: Str) -> Bool { json.decode<Bool>(reply.json_at(path)) }
 
 fn time_at(reply: Reply, path: Str) -> Moment { json.decode<Moment>(reply.json_at(path)) }
@@ -247,8 +249,15 @@ test "visits go out of turn and in turn alternately, across assistants and resta
     // It's the last to start that counts, and not the last to finish.
     expect listing(finish(room.uma, umas)) == "bo"
     expect listing(finish(room.tom, toms)) == "ann, out of turn"
-    expect listing(room.tom.post("/visits", "")) == "cy, out of turn"
-    expect listing(room.uma.post("/visits", "")) == "dee"
+    (toms_next, umas_next) = (room.tom.post("/visits", ""), room.uma.post("/visits", ""))
+    expect listing(toms_next) == "cy, out of turn" and listing(umas_next) == "dee"
+
+    during = room.report()
+    expect during.int_at("visits") == 4 and during.int_at("out_of_turn_visits") == 1
+    _ = finish(room.tom, toms_next)
+    _ = finish(room.uma, umas_next)
+    after = room.report()
+    expect after.int_at("visits") == 6 and after.int_at("out_of_turn_visits") == 2
   })
 }
 
@@ -321,5 +330,68 @@ test "a private student who is overdue is visited alone" {
     room.six_come_after_ann(private: true)
     expect listing(room.tom.post("/visits", "")) == "ann, out of turn"
     expect listing(room.uma.post("/visits", "")) == "s1 s2 s3 s4 s5 s6"
+  })
+}
+
+// ## The longest wait
+
+// Returns the lab's, and then each line's.
+fn Room.longest_waits(self) -> List<Int> {
+  report = @report()
+  lines = List.filled_by(report.int_at("problems.size"), at => "problems.{at}.")
+  ([""] + lines).map(prefix => report.int_at("{prefix}longest_wait_seconds"))
+}
+
+fn Student.withdraws(self) {
+  expect @client.post("/tickets/{@ticket.text_at("id")}/withdraw", "").status() == 200
+}
+
+test "a stretch ends with a visit, a withdrawal or the lab, and counts while it lasts" {
+  with_room("null", room => {
+    expect room.longest_waits() == [0]
+    ann = sends("ann", name_error)
+    wait(2s)
+    room.visit_and_finish()
+    expect room.longest_waits() == [2, 2]
+    ann.is_still_stuck()
+    wait(4s)
+    ann.withdraws()
+    _ = sends("bo", index_error)
+    wait(3s)
+    expect room.longest_waits() == [4, 4, 3]
+
+    wait(4s)
+    expect room.ida.post("/labs/{room.id}/close", "").status() == 200
+    wait(1m)
+    kill()
+    start([])
+    expect room.longest_waits() == [7, 4, 7]
+  })
+}
+
+test "time out of the queue isn't a wait, and a shorter stretch doesn't replace a longer one" {
+  with_room("null", room => {
+    ann = sends("ann", name_error)
+    wait(3_800ms)
+    for leaves in [false, true] {
+      visit = room.tom.post("/visits", "")
+      wait(10s)
+      expect room.longest_waits() == [3, 3]
+      _ = finish(room.tom, visit)
+      wait(10s)
+      if leaves { ann.withdraws() } else { ann.is_still_stuck() }
+      wait(2s)
+      expect room.longest_waits() == [3, 3]
+    }
+  })
+}
+
+test "if the clock is set back, no wait is negative" {
+  with_room("5", room => {
+    _ = sends("ann", name_error)
+    move_clock(-1h)
+    expect room.queue() == "ann next" and room.longest_waits() == [0, 0]
+    room.visit_and_finish()
+    expect room.longest_waits() == [0, 0]
   })
 }
