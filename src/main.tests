@@ -758,7 +758,7 @@ fn pick_mistake(edit rng: random.Rng) -> (Int, Text) {
 
 fn seats_of(students: [Int]) -> Text { students.map(student => "S{student}").join(" ") }
 
-data VisitUnderWay { reply: Reply, group: List<Int>, started_minute: Int }
+data VisitUnderWay { reply: Reply, planned: model.Visit, started_minute: Int }
 
 test "a busy lab goes as the plain model says" (seed: u64) {
   set_time_limit(120s)
@@ -782,6 +782,19 @@ test "a busy lab goes as the plain model says" (seed: u64) {
         }
 
         expect reply.status() == 204
+      }
+
+      // A limit ends in half a minute, so the milliseconds that requests take don't matter.
+      if rng.below(12) == 0 {
+        expected.limit_seconds = if rng.below(4) == 0 { none } else { 30 + 60 * rng.below(5) }
+        body = `{"seconds":` + json.encode(expected.limit_seconds) + "}"
+        expect ida.put("/labs/{lab}/wait-limit", body).status() == 200
+      }
+
+      if rng.below(4) == 0 {
+        minute += 1
+        wait(1m)
+        expected.pass_minute()
       }
 
       (who, helper) = (rng.below(student_count), rng.below(helpers.size))
@@ -808,15 +821,17 @@ test "a busy lab goes as the plain model says" (seed: u64) {
           pause = rng.below(9)
           minute += pause
           wait(1m * pause + 1ms)
+          for _ in 0..pause { expected.pass_minute() }
           length = minute - visit.started_minute + 1  // The last minute has just begun.
-          expected.finish_visit(visit.group, length)
+          expected.finish_visit(visit.planned, length)
           expect finish(helpers[helper], visit.reply).int_at("minutes") == length
         } else {
-          (reply, group) = (helpers[helper].post("/visits", ""), expected.start_visit())
-          expect reply.status() == if group.is_empty() { 204 } else { 201 }
-          if group.is_empty() { continue }
-          expect seats(reply, "tickets") == seats_of(group)
-          under_way[helper] = VisitUnderWay { reply, group, started_minute: minute }
+          (reply, next) = (helpers[helper].post("/visits", ""), expected.start_visit())
+          expect reply.status() == if next is none { 204 } else { 201 }
+          planned = next else continue
+          expect seats(reply, "tickets") == seats_of(planned.listed)
+          expect reply.json_at("out_of_turn") == "{planned.is_out_of_turn}"
+          under_way[helper] = VisitUnderWay { reply, planned, started_minute: minute }
         }
       }
 
@@ -824,6 +839,8 @@ test "a busy lab goes as the plain model says" (seed: u64) {
       expect seats(queue, "queue") == seats_of(expected.queue())
       for at, student in expected.queue() {
         expect queue.int_at("queue.{at}.minutes_had") == expected.minutes_by_student[student]
+        expect queue.json_at("queue.{at}.overdue") == "{expected.is_overdue(student)}"
+        expect queue.json_at("queue.{at}.next") == "{expected.next_student() == student}"
       }
     }
 
@@ -832,6 +849,11 @@ test "a busy lab goes as the plain model says" (seed: u64) {
       List.filled_by(report.int_at("problems.size"), at => report.int_at("problems.{at}.minutes"))
     expect minutes == expected.minutes_by_mistake.values().sorted().reversed()
     expect minutes.sum() == report.int_at("minutes")
+    expect report.int_at("out_of_turn_visits") == expected.out_of_turn_visits
+    waits = List.filled_by(minutes.size, at => report.int_at("problems.{at}.longest_wait_seconds"))
+    expect waits.map(seconds => seconds / 60).sorted()
+      == expected.longest_wait_by_mistake.values().sorted()
+    expect report.int_at("longest_wait_seconds") == waits.max()
   })
 }
 

@@ -1,12 +1,22 @@
 // A plain version of the help line, written from SPEC.md and NOTES.md. It calls none of the
-// server's code, and knows a mistake by its number instead of by its text.
+// server's code, and knows a mistake by its number instead of by its text. Its time passes
+// in whole minutes.
 
 pub const student_count = 9
 
 pub type Stage = waiting | being_helped | visited
 
-// `turn` counts the tickets that were opened before this one.
-pub data Ask { mistake: Int, is_private: Bool, turn: Int, stage: Stage = :waiting }
+// `turn` counts the tickets that were opened before this one, and `stretch` the minutes since it
+// last joined the queue.
+pub data Ask {
+  mistake: Int,
+  is_private: Bool,
+  turn: Int,
+  stage: Stage = :waiting,
+  stretch: Int = 0,
+}
+
+pub data Visit { listed: List<Int>, in_usual_order: List<Int>, is_out_of_turn: Bool }
 
 pub data Model {
   asks: Map<Int, Ask> = Map(),  // by student
@@ -14,6 +24,18 @@ pub data Model {
   minutes_by_student: List<Int> = List.filled(student_count, 0),
   minutes_by_mistake: Map<Int, Int> = Map(),
   class_list: List<Int>? = none,
+  limit_seconds: Int? = none,
+  last_was_out_of_turn: Bool = false,
+  out_of_turn_visits: Int = 0,
+  longest_wait_by_mistake: Map<Int, Int> = Map(),
+}
+
+pub fn Model.pass_minute(edit self) {
+  for student in @queue() {
+    @asks[student].stretch += 1
+    Ask { mistake, stretch, .. } = copy @asks[student]
+    @longest_wait_by_mistake[mistake] = max(@longest_wait_by_mistake[mistake], stretch)
+  }
 }
 
 pub fn Model.is_kept_out(self, student: Int) -> Bool {
@@ -25,6 +47,7 @@ pub fn Model.ask(edit self, student: Int, mistake: Int, is_private: Bool) -> Boo
   @asks[student] = Ask { mistake, is_private, turn: @turns }
   @turns += 1
   @minutes_by_mistake.get_or_insert(mistake, 0) += 0
+  @longest_wait_by_mistake.get_or_insert(mistake, 0) += 0
   true
 }
 
@@ -33,20 +56,35 @@ pub fn Model.queue(self) -> List<Int> {
   waiting.sorted_by(student => (@minutes_by_student[student], @asks[student].turn))
 }
 
-pub fn Model.start_visit(edit self) -> List<Int> {
+pub fn Model.is_overdue(self, student: Int) -> Bool {
+  @limit_seconds is some(limit) and 60 * @asks[student].stretch >= limit
+}
+
+pub fn Model.next_student(self) -> Int? {
   queue = @queue()
-  first = queue.first() else return []
+  overdue = queue.filter(student => @is_overdue(student)).sorted_by(student => @asks[student].turn)
+  if overdue.is_empty() or @last_was_out_of_turn { queue.first() } else { overdue[0] }
+}
+
+pub fn Model.start_visit(edit self) -> Visit? {
+  (queue, first) = (@queue(), try @next_student())
   wanted = copy @asks[first]
   alike = queue.filter(
-    student => @asks[student].mistake == wanted.mistake and not @asks[student].is_private
+    student => student != first
+      and @asks[student].mistake == wanted.mistake
+      and not @asks[student].is_private
   )
-  group: List<Int> = if wanted.is_private { [first] } else { copy alike.first_items(6) }
-  for student in group { @asks[student].stage = :being_helped }
-  group
+  var listed: List<Int> = [first]
+  if not wanted.is_private { listed.extend(alike.first_items(5)) }
+  for student in listed { @asks[student].stage = :being_helped }
+  is_out_of_turn = first != queue[0]
+  @last_was_out_of_turn = is_out_of_turn
+  Visit { listed, in_usual_order: queue.filter(student => listed.has(student)), is_out_of_turn }
 }
 
 // Deals the minutes out one at a time, as if they were cards.
-pub fn Model.finish_visit(edit self, group: [Int], minutes: Int) {
+pub fn Model.finish_visit(edit self, visit: Visit, minutes: Int) {
+  group = visit.in_usual_order
   for minute in 0..minutes {
     student = group[minute % group.size]
     @minutes_by_student[student] += 1
@@ -54,11 +92,17 @@ pub fn Model.finish_visit(edit self, group: [Int], minutes: Int) {
   }
 
   for student in group { @asks[student].stage = :visited }
+  if visit.is_out_of_turn { @out_of_turn_visits += 1 }
 }
 
 pub fn Model.answer(edit self, student: Int, is_unstuck: Bool) -> Bool {
   if @asks.get(student)?.stage != :visited { return false }
-  if is_unstuck { _ = @asks.swap_remove(student) } else { @asks[student].stage = :waiting }
+  if is_unstuck {
+    _ = @asks.swap_remove(student)
+  } else {
+    @asks[student] = Ask { ..@asks[student], stage: :waiting, stretch: 0 }
+  }
+
   true
 }
 
