@@ -68,30 +68,40 @@ pub spec fn is_not_left_out(state: State, lab: Str, group: [TicketKey], other: T
   }
 }
 
-spec fn is_first_in_usual_order(state: State, lab: Str, key: TicketKey) -> Bool {
-  every other: TicketKey {
-    if is_waiting(state, lab, other) { deserves_as_much(state, lab, key, other) }
-  }
-}
-
-// Whether a visit that starts now has to be for this student.
-pub spec fn is_next_student(state: State, lab: Str, key: TicketKey, now: Moment) -> Bool {
+// Whether a visit that starts now has to be for this student, and is rightly marked.
+pub spec fn is_next_student(
+  state: State,
+  lab: Str,
+  key: TicketKey,
+  now: Moment,
+  is_out_of_turn: Bool,
+) -> Bool {
   is_anyone_overdue = any other: TicketKey { is_overdue(state, lab, other, now) }
-  if is_anyone_overdue and not state.last_was_out_of_turn(lab) {
+  is_right_student = if is_anyone_overdue and not state.last_was_out_of_turn(lab) {
     is_overdue(state, lab, key, now) and every other: TicketKey {
       if is_overdue(state, lab, other, now) { has_waited_as_long(state, key, other) }
     }
   } else {
-    is_first_in_usual_order(state, lab, key)
+    not is_out_of_turn
   }
+
+  is_right_student
+    and if is_out_of_turn {
+      any other: TicketKey {
+        other != key and is_waiting(state, lab, other) and deserves_as_much(state, lab, other, key)
+      }
+    } else {
+      every other: TicketKey {
+        if is_waiting(state, lab, other) { deserves_as_much(state, lab, key, other) }
+      }
+    }
 }
 
 pub spec fn is_next_visit(state: State, lab: Str, visit: Visit) -> Bool {
   group = visit.tickets
   is_from_queue(state, lab, group)
     and is_ranked(state, lab, group, visit.lead_rank)
-    and is_next_student(state, lab, group[0], visit.started_at)
-    and visit.is_out_of_turn != is_first_in_usual_order(state, lab, group[0])
+    and is_next_student(state, lab, group[0], visit.started_at, visit.is_out_of_turn)
     and (every at in 1..group.size { may_share_visit(state, group[0], group[at]) })
     and every other: TicketKey {
       if is_waiting(state, lab, other) { is_not_left_out(state, lab, group, other) }

@@ -78,6 +78,7 @@ fn lab_to_change(state: State, id: Str) -> Lab {
     fail error.conflict("That lab is closed.", code: "lab_closed")
   }
 
+  if lab.closed_at is not none { panic("the open lab has no closing time") }
   lab
 }
 

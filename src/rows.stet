@@ -54,8 +54,18 @@ pub fn State.visits_in(self, lab: Str) -> List<(VisitKey, Visit)> {
   rows
 }
 
-// Whether the lab's last visit to start was out of turn. Visits' ids rise, so it has the last key.
+// `State.rules` checks that the visit with the highest id is the last to have started.
+pub spec fn State.is_last_visit(self, lab: Str, key: VisitKey) -> Bool {
+  key.0 == lab and @visits.row(key) is not none and every other: VisitKey {
+    if other.0 == lab and @visits.row(other) is not none { other <= key }
+  }
+}
+
 pub fn State.last_was_out_of_turn(self, lab: Str) -> Bool {
+  claim result == any key: VisitKey {
+    @is_last_visit(lab, key) and @visits.row(key)?.is_out_of_turn == true
+  }
+
   for row in @visits.all().under(lab).reversed() { return row.value().is_out_of_turn }
   false
 }

@@ -39,9 +39,25 @@ fn may_join(lead: Waiting, other: Waiting) -> Bool {
     and lead.ticket.problem.matches(other.ticket.problem)
 }
 
+spec fn is_oldest_overdue(waiting: [Waiting], one: Waiting) -> Bool {
+  one.is_overdue and every other in waiting {
+    if other.is_overdue { has_waited_as_long(one, other) }
+  }
+}
+
 // Returns the place of the student whom the next visit is for, in a queue that's in the usual
 // order.
 pub fn next_place(queue: [Waiting], last_was_out_of_turn: Bool) -> Size? {
+  claim (result is none) == queue.is_empty()
+  claim if result is some(place) {
+    place < queue.size
+      and if queue.any(one => one.is_overdue) and not last_was_out_of_turn {
+        is_oldest_overdue(queue, queue[place])
+      } else {
+        place == 0
+      }
+  }
+
   oldest = try queue.find_min_by(one => (not one.is_overdue, one.ticket.asked_at, one.key.2[..]))
   if queue[oldest].is_overdue and not last_was_out_of_turn { oldest } else { 0 }
 }
@@ -74,6 +90,15 @@ pub fn next_group(waiting: [Waiting], last_was_out_of_turn: Bool) -> Group? {
   var members: List<Waiting> = [lead], lead_rank: Size = 0
   for at, other in queue {
     invariant 1 <= members.size <= 6 and members[0] == lead
+    invariant lead_rank < members.size and if at <= place { lead_rank == members.size - 1 }
+    invariant every joined in 1..members.size {
+      if joined <= lead_rank {
+        is_as_deserving(members[joined], lead)
+      } else {
+        is_as_deserving(lead, members[joined])
+      }
+    }
+
     invariant every joined in 1..members.size {
       every later in at..queue.size { is_as_deserving(members[joined], queue[later]) }
     }
@@ -110,15 +135,20 @@ spec fn is_drawn_from(waiting: [Waiting], members: [Waiting]) -> Bool {
 spec fn is_for_next_student(waiting: [Waiting], group: Group, last_was_out_of_turn: Bool) -> Bool {
   lead = group.members.first() else return false
   is_right_student = if waiting.any(one => one.is_overdue) and not last_was_out_of_turn {
-    lead.is_overdue and every other in waiting {
-      if other.is_overdue { has_waited_as_long(lead, other) }
-    }
+    is_oldest_overdue(waiting, lead)
   } else {
     not group.is_out_of_turn
   }
 
   is_right_student
-    and group.is_out_of_turn == any other in waiting { not is_as_deserving(lead, other) }
+    and if group.is_out_of_turn {
+      any other in waiting {
+        is_as_deserving(other, lead)
+          and if waiting.all_distinct(one => one.key) { other.key != lead.key }
+      }
+    } else {
+      every other in waiting { is_as_deserving(lead, other) }
+    }
 }
 
 // The rest match the first, and are in the usual order. A student who matches is left out only if

@@ -64,6 +64,11 @@ fn start(by: Assistant, request: Request) -> Response {
     state.visits.insert((lab, id), visit)
     spec unvisited = state.tickets
     for at, key in visit.tickets {
+      invariant every other: Text {
+        state.minutes_charged_in(other)
+          == unvisited.entries().sum(row => if row.0.0 == other { row.1.minutes } else { 0 })
+      }
+
       invariant every done in 0..at {
         state.tickets.row(visit.tickets[done])?.status == :being_helped
       }
