@@ -1,6 +1,6 @@
 // Who a visit has to go to, in terms of the saved tickets alone. `State.rules` requires this of
 // every route. None of it runs, and it shares only `Problem.matches` with the code that chooses.
-import ./state { State, Visit }
+import ./state { State, Visit, VisitKey }
 import ./ticket { TicketKey }
 
 pub spec fn is_waiting(state: State, lab: Str, key: TicketKey) -> Bool {
@@ -106,4 +106,29 @@ pub spec fn is_next_visit(state: State, lab: Str, visit: Visit) -> Bool {
     and every other: TicketKey {
       if is_waiting(state, lab, other) { is_not_left_out(state, lab, group, other) }
     }
+}
+
+// Whether a visit is for `me`, or for an overdue student who has waited at least as long.
+spec fn respects(state: State, lab: Str, visit: Visit, me: TicketKey) -> Bool {
+  lead = visit.tickets.first() else return false
+  is_overdue(state, lab, lead, visit.started_at) and has_waited_as_long(state, lead, me)
+}
+
+// While I'm overdue, two visits in a row can't both pass me over. `first` starts in the state
+// `one`, and is still the lab's last visit when `second` starts in `two`. Anything else may have
+// changed.
+pub proof fn nobody_overdue_is_passed_over_twice(
+  one: State,
+  first: Visit,
+  two: State,
+  second: Visit,
+  lab: Str,
+  first_key: VisitKey,
+  me: TicketKey,
+) {
+  require is_next_visit(one, lab, first) and is_next_visit(two, lab, second)
+  require two.is_last_visit(lab, first_key)
+  require two.visits.row(first_key)?.is_out_of_turn == first.is_out_of_turn
+  require is_overdue(one, lab, me, first.started_at) and is_overdue(two, lab, me, second.started_at)
+  claim respects(one, lab, first, me) or respects(two, lab, second, me)
 }

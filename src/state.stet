@@ -230,6 +230,18 @@ pub State is saved_state.Stored {
     kept_were_waiting = tx.keeps_rule("a visit takes its students out of the queue", were_waiting)
     proved require kept_were_waiting
 
+    in_moderation = visits.all_changes(before.visits, ((lab, _), was, now) => {
+      was is not none
+        or now?.is_out_of_turn != true
+        or (before.labs.get(lab)?.wait_limit is not none and not before.last_was_out_of_turn(lab))
+    })
+
+    kept_in_moderation = tx.keeps_rule(
+      "a visit only goes out of turn under a limit, and never twice in a row",
+      in_moderation,
+    )
+    proved require kept_in_moderation
+
     minutes_add_up = tickets.total_change(before.tickets, minutes_charged)
       == visits.total_change(before.visits, visit => visit.minutes else 0)
     kept_minutes_add_up =
@@ -368,6 +380,12 @@ fn guard_visits(before: State, after: State, edit tx: Tx) {
     "only an assistant makes a visit",
     tx.role >= assistant_role or after.visits.all_changes(before.visits, (_, _, _) => false),
   )
+
+  are_last = after.visits.all_changes(before.visits, (key, was, _) => {
+    was is not none or after.visits.all().under(key.0).after(key).count() == 0
+  })
+
+  tx.guard_rule("a new visit has its lab's highest id", are_last)
 
   being_helped = after.tickets.total_change(
     before.tickets,

@@ -282,6 +282,29 @@ test "a student is being helped just while their visit lasts" {
   expect broken_by_visit(monday(), ["ann", "ann"]) == rule
 }
 
+test "a new visit has its lab's highest id" {
+  (earlier, broken) = each(("sam", none), ("uma", some("a new visit has its lab's highest id")))
+  var before = monday()
+  start_visit(edit before, earlier, ["pia"])
+  expect broken_by_visit(before, ["ann"]) == broken
+}
+
+fn start_out_of_turn(edit state: State, id: Str, student: Str) {
+  start_visit(edit state, id, [student])
+  edit_visit(edit state, id, visit => visit.is_out_of_turn = true)
+}
+
+test "a visit only goes out of turn under a limit, and never twice in a row" {
+  rule = "a visit only goes out of turn under a limit, and never twice in a row"
+  (has_limit, is_second) = (each(false, true), each(false, true))
+  var before = monday()
+  if has_limit { set_limit(edit before) }
+  if is_second { start_out_of_turn(edit before, "sam", "pia") }
+  broken =
+    broken_by(before, "tom", assistant_role, state => start_out_of_turn(edit state, "tom", "bo"))
+  expect broken == if has_limit and not is_second { none } else { rule }
+}
+
 // Tom is with Ann and Bo, and Uma is with Pia.
 fn busy_monday() -> State {
   var state = monday()
