@@ -6,6 +6,7 @@ import server/verbs { Verbs }
 import ./access { Instructor }
 import ./labs { LabView }
 import ./state { database, Lab, State, TicketRow }
+import ./ticket { Ticket }
 
 pub fn add_routes(edit router: http.Router<Text>) { router.read("GET /labs/:id/report", show) }
 
@@ -50,6 +51,8 @@ fn report_on(state: State, id: Str, lab: Lab, now: Moment) -> Report {
 
   claim if state.is_balanced() { result.problems.sum(line => line.minutes) == result.minutes }
 
+  claim is_longest_wait(result.longest_wait_seconds, lab, state.rows_in(id), now)
+
   claim every at in 1..result.problems.size {
     result.problems[at - 1].minutes >= result.problems[at].minutes
   }
@@ -76,8 +79,25 @@ fn report_on(state: State, id: Str, lab: Lab, now: Moment) -> Report {
   }
 }
 
+// Whether any of a ticket's stretches has lasted this many seconds.
+spec fn has_waited(seconds: Int, ticket: Ticket, lab: Lab, now: Moment) -> Bool {
+  (began, until) = (ticket.requeued_at else ticket.asked_at, lab.closed_at else now)
+  ticket.longest_ended_stretch.micros() >= seconds * 1_000_000
+    or (ticket.status is :waiting and until.micros() - began.micros() >= seconds * 1_000_000)
+}
+
+// Somebody has waited that long, and nobody a second longer.
+spec fn is_longest_wait(reported: Int?, lab: Lab, rows: [TicketRow], now: Moment) -> Bool {
+  seconds = reported else return not lab.times_stretches
+  lab.times_stretches
+    and (seconds <= 0 or any row in rows { has_waited(seconds, row.1, lab, now) })
+    and every row in rows { not has_waited(seconds + 1, row.1, lab, now) }
+}
+
 // Closing a lab leaves its tickets as they were, so their stretches are ended here.
 fn longest_wait_seconds(lab: Lab, rows: [TicketRow], now: Moment) -> Int? {
+  claim is_longest_wait(result, lab, rows, now)
+
   if not lab.times_stretches { return none }
   until = lab.closed_at else now
   rows.map(row => row.1.longest_stretch(until).seconds()).max() else 0
