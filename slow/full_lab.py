@@ -45,20 +45,36 @@ def join_and_ask(number, status=201):
     # These are 123 of the longest words that are kept, in letters of two bytes.
     letters = random.Random(number)
     error = " ".join("".join(letters.choices("абвгдежзик", k=40)) for _ in range(123))
-    call("POST", "/tickets", status, token, {"seat": "A1", "exercise": "1", "error": error})
+    ticket = call("POST", "/tickets", status, token, {"seat": "A1", "exercise": "1", "error": error})
+    return ticket.get("id"), token
 
 
 def work_on_full_lab():
     ida = call("POST", "/login", 200, body={"name": "ida", "password": "ida password"})["token"]
     lab = call("POST", "/labs", 201, ida, {"title": "Full"})["id"]
     with ThreadPoolExecutor(4) as pool:
-        list(pool.map(join_and_ask, range(TICKETS)))
+        tokens = dict(pool.map(join_and_ask, range(TICKETS)))
     join_and_ask(TICKETS, status=409)
 
     assert len(timed("GET", "/queue", 200, ida)["queue"]) == TICKETS
-    visit = timed("POST", "/visits", 201, ida)["id"]
-    timed("POST", f"/visits/{visit}/finish", 200, ida)
-    assert len(timed("GET", f"/labs/{lab}/report", 200, ida)["problems"]) == TICKETS
+    visit = timed("POST", "/visits", 201, ida)
+    timed("POST", f"/visits/{visit['id']}/finish", 200, ida)
+
+    # That student goes to the back of the queue, and then everyone is overdue.
+    ticket = visit["tickets"][0]["id"]
+    call("POST", f"/tickets/{ticket}/answer", 200, tokens[ticket], {"unstuck": False})
+    call("PUT", f"/labs/{lab}/wait-limit", 200, ida, {"seconds": 1})
+    time.sleep(1.1)
+    queue = timed("GET", "/queue", 200, ida)["queue"]
+    assert all(place["overdue"] for place in queue) and queue[TICKETS - 1]["next"]
+    visit = timed("POST", "/visits", 201, ida)
+    assert visit["out_of_turn"] and visit["tickets"][0]["id"] == ticket
+    timed("POST", f"/visits/{visit['id']}/finish", 200, ida)
+
+    report = timed("GET", f"/labs/{lab}/report", 200, ida)
+    assert len(report["problems"]) == TICKETS and report["out_of_turn_visits"] == 1
+    waits = [line["longest_wait_seconds"] for line in report["problems"]]
+    assert report["longest_wait_seconds"] == max(waits) >= 1
 
 
 with tempfile.TemporaryDirectory() as folder:
