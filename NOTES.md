@@ -30,7 +30,8 @@ None.
 - A *stretch* is one unbroken time in the queue. It begins when a ticket is made or its student says that they're still stuck, and ends when their visit starts, they withdraw or the lab closes. A waiting student is *overdue* once their present stretch has lasted at least the lab's wait limit.
 - Who has "waited longest" always goes by `waiting_since`, and not by the present stretch. A tie goes to the earlier ticket.
 - A visit is *out of turn* if the student it's for wasn't first in the usual order, even if the one who was is in its group. The lab's "last visit" is the last to start, whoever made it and whether or not it has finished. That survives a restart or a change of limit, and each lab starts afresh.
-- A wait limit is a whole number of seconds from 1 to 86,400, or null for none, which is the default. A change applies at once, also to those who are already waiting.
+- Stretches go by the machine's clock. If that's set back they get shorter, but never below 0, and for up to a minute the queue's `overdue` and `next` may lag behind what a visit would do.
+- A wait limit is a whole number of seconds from 1 to 86,400, or null for none, which is the default. `5.0` counts as 5, and `5e0` is refused. A change applies at once, also to those who are already waiting.
 - `POST /labs` and `PUT /labs/:id/wait-limit` take no query parameter.
 - An assistant who has asked for help may be sent to their own ticket, and may finish that visit with 0 minutes.
 - A visit's length is rounded up to whole minutes, and is at least 1. Whoever finishes it may give a shorter length, down to 0, but not a longer one.

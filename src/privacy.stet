@@ -1,5 +1,5 @@
 // Proves that what a student is told, as they list, answer or withdraw their tickets, depends only
-// on those tickets and on which lab is open. Nothing calls this code.
+// on those tickets, the time and which lab is open. Nothing calls this code.
 import error
 import ./state { State }
 import ./ticket { Answer, TicketKey }
