@@ -1,15 +1,15 @@
 # Notes
 
 ## Open questions
-None.
+- The ticket for `POST /visits/:id/add` doesn't mention private help, and SPEC.md says that a student who asks for it is never grouped. So such a student can't be added, and nobody can be added to their visit. Should they be able to agree to it? For now they have to withdraw and ask again.
 
 ## Rules that must always hold
-1. If I ask for private help, I either get a private ticket or am told that my request was refused. With one, I'm never put in a group.
+1. If I ask for private help, I either get a private ticket or am told that my request was refused. With one, I'm never put in a group, and nobody is added to my visit.
 2. The next visit is for the first in the *usual order*: whoever has had the least help, and among those, whoever has waited longest. But if anyone is overdue, and the lab's last visit wasn't out of turn, it's for the overdue student who has waited longest.
-3. I'm only grouped with a student whose problem matches mine, and I'm not left out of their group while it has room.
+3. When a visit starts, I'm only grouped with a student whose problem matches mine, and I'm not left out of their group while it has room. After that, its assistant or an instructor may add me, whatever my problem is.
 4. If I'm still stuck after a visit, I'm back in the queue with my original waiting time.
 5. The minutes that a group's members are charged add up exactly to the visit's length, and I'm only charged for my own visits.
-6. I have one place in the queue at most, and two assistants are never sent to me at once.
+6. I have one place in the queue at most, and two assistants are never sent to me at once. Once I'm added to a visit, no other assistant is sent to me until it has finished.
 7. No other student can see my ticket, answer for me or take me out of the queue.
 8. My ticket stays as I sent it, and once I'm unstuck or have withdrawn, it's never reopened.
 9. The report counts each ticket once, and its lines add up to its total minutes.
@@ -17,6 +17,8 @@ None.
 11. While there's a class list, nobody who's off it can make a ticket.
 12. While I'm overdue, two visits never start in a row without one of them being for me, or for an overdue student who has waited at least as long.
 13. Two visits in a row never go out of turn, and with no limit none does.
+14. Adding someone never changes whom a visit is for, when it started, or whether it's out of turn.
+15. A refused request changes nothing.
 
 ## Other rules
 - A terminal code is left out of the exercise as well as the error when problems are compared. The ticket keeps both as they were sent, and their limits count the codes. So an error that has nothing else is accepted, and matches nothing.
@@ -26,19 +28,23 @@ None.
 - If GCC's "expected … before" lists several choices, with `';'` among them and not `')'`, it counts as `expected ';'`.
 - An exception class that a student wrote is kept if it's just letters, so students who call theirs different things may not be grouped.
 - Two problems match if they're in the same exercise, and at least 70% of their remaining words are shared. An error with no words left matches nothing. Case is ignored, in the exercise too.
-- A group has up to six members. The student whom the visit is for is listed first, and the rest follow in the usual order. They each match that student, and needn't match each other.
-- A *stretch* is one unbroken time in the queue. It begins when a ticket is made or its student says that they're still stuck, and ends when their visit starts, they withdraw or the lab closes. A waiting student is *overdue* once their present stretch has lasted at least the lab's wait limit.
+- A group has up to six members. The student whom the visit is for is listed first, and the rest of its original members follow in the usual order. They each match that student, and needn't match each other. Those who are added come last, in the order of adding.
+- Whoever may finish a visit may add the student who's waiting at a seat. Their problem and exercise needn't match, and their ticket keeps its line of the report. Adding isn't a new visit, and doesn't affect whether the next one may go out of turn.
+- Seats are compared without case, spaces at either end, or how an accent was typed. If several students are waiting at one, it's the first in the usual order. If that student asked for private help, the request is refused, and doesn't pass to the next.
+- Adding takes only `seat`, in the body. Its 409s come in this order: `visit_finished`, `visit_full`, `nobody_waiting`, and then `private_visit` if the visit's student asked for private help, or `private_ticket` if the one at the seat did.
+- Only the open lab's visits can be finished or added to. An earlier lab's is 404, and with no lab open, either request is 409 `no_open_lab`.
+- A *stretch* is one unbroken time in the queue. It begins when a ticket is made or its student says that they're still stuck, and ends when their visit starts, they're added to one, they withdraw or the lab closes. A waiting student is *overdue* once their present stretch has lasted at least the lab's wait limit.
 - Who has "waited longest" always goes by `waiting_since`, and not by the present stretch. A tie goes to the earlier ticket.
 - A visit is *out of turn* if the student it's for wasn't first in the usual order, even if the one who was is in its group. The lab's "last visit" is the last to start, whoever made it and whether or not it has finished. That survives a restart or a change of limit, and each lab starts afresh.
 - Stretches go by the machine's clock. If that's set back they get shorter, but never below 0, and for up to a minute the queue's `overdue` and `next` may lag behind what a visit would do.
 - A wait limit is a whole number of seconds from 1 to 86,400, or null for none, which is the default. `5.0` counts as 5, and `5e0` is refused. A change applies at once, also to those who are already waiting.
 - `POST /labs` and `PUT /labs/:id/wait-limit` take no query parameter.
-- An assistant who has asked for help may be sent to their own ticket, and may finish that visit with 0 minutes.
+- An assistant who has asked for help may be sent to their own ticket or add it to their visit, and may finish that visit with 0 minutes.
 - A visit's length is rounded up to whole minutes, and is at least 1. Whoever finishes it may give a shorter length, down to 0, but not a longer one.
 - `POST /tickets` takes no query parameter, and an answer refuses `private`. Finishing a visit takes only `minutes`, in the query, and a body that's empty or `{}`. Any other option there is 400, with a message that names it, and changes nothing.
 - A route that isn't said here to refuse unknown query parameters ignores them.
-- Minutes that don't divide evenly go to the members who came first in the usual order when the visit began, so the student who's listed first may not get one.
-- A student may work out how large their group was, since their ticket shows their share of the minutes, and an odd minute hints at who had had less help. It shows nothing else about the others.
+- However late a member was added, they share the whole visit's length equally with the rest. Minutes that don't divide evenly go first to the original members, by the usual order when the visit began, so the student who's listed first may not get one. Then they go to those who were added, in the order of adding.
+- A student may work out how large their group was, since their ticket shows their share of the minutes, and an odd minute hints at who had had less help or was added later. It shows nothing else about the others.
 - Everyone starts each lab at 0 minutes, and a student's minutes count across all of their tickets in it. A new ticket starts a new waiting time.
 - Someone who's still stuck after a one-to-one visit keeps their waiting time too.
 - A waiting student can't say that they're unstuck, or switch to private help. They can only withdraw, which the report counts as withdrawn.
