@@ -38,8 +38,10 @@ pub TicketIndexes is store.Indexes<TicketKey, Ticket> {
 pub data Visit {
   assistant: Text,
   started_at: Moment,
-  tickets: List<TicketKey>,  // the one that it's for, and then the rest in the usual order
-  minutes: Size? = none,     // its length, once it has finished
+  // The one that it's for, then the rest that it began with in the usual order, and then those that
+  // were added, in the order of adding.
+  tickets: List<TicketKey>,
+  minutes: Size? = none,  // its length, once it has finished
   is_out_of_turn: Bool = false,
   lead_rank: Size = 0,  // how many of the rest were ahead of the first in the usual order
 }
@@ -216,16 +218,14 @@ pub State is saved_state.Stored {
     kept_in_private = tx.keeps_rule("a private student is never grouped", in_private)
     proved require kept_in_private
 
-    were_waiting = visits.all_new_values(
-      before.visits,
-      visit => visit.tickets,
-      keys => {
-        keys.all(
-          key => before.tickets.get(key)?.status == :waiting
-            and tickets.get(key)?.status == :being_helped
-        )
-      },
-    )
+    were_waiting = visits.all_changes(before.visits, (_, was, now) => {
+      visit = now else return true
+      visit.tickets.all(
+        key => was?.tickets.has(key) == true
+          or (before.tickets.get(key)?.status == :waiting
+            and tickets.get(key)?.status == :being_helped)
+      )
+    })
 
     kept_were_waiting = tx.keeps_rule("a visit takes its students out of the queue", were_waiting)
     proved require kept_were_waiting
@@ -248,9 +248,11 @@ pub State is saved_state.Stored {
       tx.keeps_rule("students are charged just what visits took", minutes_add_up)
     proved require kept_minutes_add_up
 
-    only_finishes = visits.all_changes(before.visits, (_, was, now) => starts_or_finishes(was, now))
-    kept_only_finishes = tx.keeps_rule("a visit only changes by finishing, once", only_finishes)
-    proved require kept_only_finishes
+    in_course =
+      visits.all_changes(before.visits, (_, was, now) => starts_grows_or_finishes(was, now))
+    kept_in_course =
+      tx.keeps_rule("a visit only changes by gaining a student, or by finishing once", in_course)
+    proved require kept_in_course
 
     in_shares = visits.all_changes(before.visits, (_, _, now) => {
       visit = now else return true
@@ -328,10 +330,18 @@ fn is_step_of_visit(was: Status?, now: Status?) -> Bool {
 // A proof about a total is much quicker if the rule and the route name the same function.
 pub fn minutes_charged(ticket: Ticket) -> Int { ticket.minutes }
 
-fn starts_or_finishes(old_visit: Visit?, new_visit: Visit?) -> Bool {
+fn starts_grows_or_finishes(old_visit: Visit?, new_visit: Visit?) -> Bool {
   now = new_visit else return false
   was = old_visit else return now.is_under_way() and not now.tickets.is_empty()
-  was.is_under_way() and now == Visit { ..was, minutes: now.minutes }
+  was.is_under_way() and (now == Visit { ..was, minutes: now.minutes } or gains_one(was, now))
+}
+
+// The newcomer is listed last, there's room for them, and nothing else changes.
+fn gains_one(was: Visit, now: Visit) -> Bool {
+  newcomer = now.tickets.last() else return false
+  now.tickets.size <= 6
+    and not was.tickets.has(newcomer)
+    and now == Visit { ..was, tickets: was.tickets + [newcomer] }
 }
 
 fn charges_shares(before: State, after: State, visit: Visit, length: Size) -> Bool {

@@ -373,7 +373,9 @@ test "only its own visit charges a ticket" {
   expect broken_by_charging([("ann", 3), ("bo", 2), ("pia", 0)]) == rule
 }
 
-test "a visit only changes by finishing, once" {
+const only_grows_or_finishes = "a visit only changes by gaining a student, or by finishing once"
+
+test "a visit only changes by gaining a student, or by finishing once" {
   var before = busy_monday()
   finish_toms_visit(edit before, [("ann", 0), ("bo", 0)])
   edit_visit(edit before, "tom", visit => visit.minutes = 0)
@@ -386,5 +388,71 @@ test "a visit only changes by finishing, once" {
     else => state.visits.remove(("monday", "tom"))
   })
 
-  expect broken == "a visit only changes by finishing, once"
+  expect broken == only_grows_or_finishes
+}
+
+// Tom is with these students. Ann and Bo are waiting, unless they're among them, and so is Pia.
+fn tom_is_with(students: [Str]) -> State {
+  var state = monday()
+  for student in students {
+    if not state.tickets.has(key_of(student)) { state.tickets.put(key_of(student), new_ticket()) }
+  }
+
+  start_visit(edit state, "tom", students)
+  state
+}
+
+fn add_to_toms_visit(edit state: State, student: Str) {
+  edit_visit(edit state, "tom", visit => visit.tickets.push(key_of(student)))
+  edit_ticket(edit state, student, ticket => ticket.status = :being_helped)
+}
+
+fn broken_by_adding(before: State, student: Str) -> Text? {
+  broken_by(before, "tom", assistant_role, state => add_to_toms_visit(edit state, student))
+}
+
+test "a private student is never added, and nobody is added to their visit" {
+  expect broken_by_adding(tom_is_with(["ann"]), "bo") is none
+  expect broken_by_adding(tom_is_with(["ann"]), "pia") == "a private student is never grouped"
+  expect broken_by_adding(tom_is_with(["pia"]), "ann") == "a private student is never grouped"
+}
+
+test "a student is only added from the queue, and leaves it" {
+  rule = "a visit takes its students out of the queue"
+  var before = tom_is_with(["ann"])
+  expect broken_by(before, "tom", assistant_role, state => {
+    edit_visit(edit state, "tom", visit => visit.tickets.push(key_of("bo")))
+  }) == rule
+
+  start_visit(edit before, "uma", ["bo"])
+  expect broken_by_adding(before, "bo") == rule
+}
+
+test "nobody is added to a visit that has finished, is full or has them already" {
+  var finished = tom_is_with(["ann"])
+  finish_toms_visit(edit finished, [("ann", 5)])
+  expect broken_by_adding(finished, "bo") == only_grows_or_finishes
+  expect broken_by_adding(tom_is_with(["1", "2", "3", "4", "5"]), "bo") is none
+  expect broken_by_adding(tom_is_with(["1", "2", "3", "4", "5", "6"]), "bo")
+    == only_grows_or_finishes
+  expect broken_by_adding(tom_is_with(["ann"]), "ann") == only_grows_or_finishes
+}
+
+test "adding a student changes nothing else about a visit" {
+  var before = tom_is_with(["ann", "cy"])
+  set_limit(edit before)
+  broken = broken_by(before, "tom", assistant_role, state => {
+    add_to_toms_visit(edit state, "bo")
+    edit_visit(edit state, "tom", visit => match each(0..7) {
+      0 => visit.tickets.swap(0, 1)
+      1 => visit.tickets.swap(1, 2)
+      2 => _ = visit.tickets.remove(1)
+      3 => visit.started_at += 1s
+      4 => visit.is_out_of_turn = true
+      5 => visit.lead_rank = 2
+      else => visit.assistant = "uma"
+    })
+  })
+
+  expect broken == only_grows_or_finishes
 }
