@@ -11,7 +11,8 @@ pub type Student = http.SignedIn<Text>
 pub type Assistant = verbs.HasRole<Text, assistant_role>
 pub type Instructor = http.Staff<Text>
 
-// An instructor may finish anyone's, or an assistant who left would keep their students waiting.
-pub fn may_finish_visit(by: Assistant, visits_assistant: Str) -> Bool {
+// Who may add to a visit or finish it. An instructor may do so with anyone's, or an assistant who
+// left would keep their students waiting.
+pub fn may_change_visit(by: Assistant, visits_assistant: Str) -> Bool {
   by.caller.id == visits_assistant or by.caller.role >= instructor_role
 }

@@ -1,5 +1,6 @@
 // The queue of the open lab, which assistants look at and take their work from.
 import json { Json }
+import unicode
 import server/http { Request }
 import server/verbs { Verbs }
 import ./access { Assistant }
@@ -32,6 +33,13 @@ pub fn next_visit(state: State, lab: Str, assistant: Str, now: Moment) -> Visit?
     lead_rank: group.lead_rank,
     is_out_of_turn: group.is_out_of_turn,
   }
+}
+
+// Returns the first in the usual order of those who are waiting at a seat.
+pub fn first_at_seat(state: State, lab: Str, seat: Str, now: Moment) -> TicketKey? {
+  wanted = unicode.name_key(seat)
+  queue = turns.in_order(waiting_in(state, lab, now))
+  queue.first_where(one => unicode.name_key(one.ticket.seat) == wanted)?.key
 }
 
 spec fn is_as_saved(state: State, lab: Str, one: Waiting, now: Moment) -> Bool {

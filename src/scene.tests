@@ -43,6 +43,10 @@ pub fn seats(reply: Reply, list: Str) -> Text {
   List.filled_by(reply.int_at("{list}.size"), at => reply.text_at("{list}.{at}.seat")).join(" ")
 }
 
+pub fn add(helper: TestClient, visit: Reply, seat: Str) -> Reply {
+  helper.post("/visits/{visit.text_at("id")}/add", json.object().put("seat", seat).finish())
+}
+
 pub fn finish(helper: TestClient, visit: Reply, query: Str = "", body: Str = "") -> Reply {
   helper.post("/visits/{visit.text_at("id")}/finish{query}", body)
 }

@@ -8,12 +8,14 @@ import ./minutes
 import ./options
 import ./queue
 import ./state { database, is_charged, minutes_charged, State, Visit }
-import ./ticket { TicketKey }
+import ./ticket { Label, TicketKey }
 import ./tickets { TicketView }
+import ./turns { largest_group }
 
 pub fn add_routes(edit router: http.Router<Text>) {
   router.read("GET /visits", list)
   router.write("POST /visits", start)
+  router.write("POST /visits/:id/add", add)
   router.write("POST /visits/:id/finish", finish)
 }
 
@@ -87,6 +89,49 @@ fn start(by: Assistant, request: Request) -> Response {
   })
 }
 
+fn visit_to_change(state: State, by: Assistant, lab: Str, id: Str) -> Visit {
+  visit = error.found(state.visits.get((lab, id)))
+  if not access.may_change_visit(by, visit.assistant) {
+    fail error.forbidden("That's another assistant's visit.", code: "not_your_visit")
+  }
+
+  if not visit.is_under_way() {
+    fail error.conflict("That visit has finished.", code: "visit_finished")
+  }
+
+  visit
+}
+
+data Newcomer is Json { seat: Label }
+
+fn add(by: Assistant, request: Request, id: Str, newcomer: Newcomer) -> Response {
+  options.check_query(request)
+  database.write(request, by.caller, (state, tx) => {
+    lab = state.require_open_lab()
+    var visit = visit_to_change(state, by, lab, id)
+    if visit.tickets.size >= largest_group {
+      fail error.conflict("That visit is full.", code: "visit_full")
+    }
+
+    key = queue.first_at_seat(state, lab, newcomer.seat, tx.now)
+      else fail error.conflict("Nobody is waiting at that seat.", code: "nobody_waiting")
+    if visit.tickets.any(member => state.ticket(member).is_private) {
+      fail error.conflict("That visit's student asked for private help.", code: "private_visit")
+    }
+
+    var ticket = state.ticket(key)
+    if ticket.is_private {
+      fail error.conflict("That seat's student asked for private help.", code: "private_ticket")
+    }
+
+    ticket.move_to(:being_helped, tx.now)
+    state.tickets.put(key, ticket)
+    visit.tickets.push(key)
+    state.visits.put((lab, id), visit)
+    http.json_of(200, view(state, id, visit))
+  })
+}
+
 // A visit that was left running can be given its true length, so its students aren't overcharged.
 data Correction { minutes: Size? }
 Correction is http.Query { null_is_none = false }
@@ -102,15 +147,7 @@ fn finish(
   options.check_no_body(body)
   database.write(request, by.caller, (state, tx) => {
     lab = state.require_open_lab()
-    visit = error.found(state.visits.get((lab, id)))
-    if not access.may_finish_visit(by, visit.assistant) {
-      fail error.forbidden("That's another assistant's visit.", code: "not_your_visit")
-    }
-
-    if not visit.is_under_way() {
-      fail error.conflict("That visit has finished.", code: "visit_finished")
-    }
-
+    visit = visit_to_change(state, by, lab, id)
     measured = minutes.between(visit.started_at, tx.now)
     length = correction.minutes else measured
     error.check(length <= measured, "minutes can be at most {measured}.", code: "too_long")

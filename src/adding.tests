@@ -1,0 +1,168 @@
+// These tests run the real server, and add students to visits that are under way.
+import json
+import server/scenarios { Reply, TestClient, kill, start, wait }
+import ./main
+import ./scene {
+  add, answer, assistant, finish, instructor, open_lab, seats, server_settings, sign_up,
+}
+
+with scenarios
+
+const name_error = "NameError: name 'x' is not defined"
+const index_error = "IndexError: list index out of range"
+const zero_error = "ZeroDivisionError: division by zero"
+
+data Room { id: Text, ida: TestClient, tom: TestClient, uma: TestClient }
+
+fn with_room(scene: fn(Room)) {
+  scenarios.run(main.main, settings: server_settings, () => {
+    (ida, tom, uma) = (instructor(), assistant("tom"), assistant("uma"))
+    scene(Room { id: open_lab(ida), ida, tom, uma })
+  })
+}
+
+fn Room.report(self) -> Reply { @ida.get("/labs/{@id}/report") }
+
+// What staff can see of the queue and the visits.
+fn Room.overview(self) -> Text { @ida.get("/queue").body + @ida.get("/visits").body }
+
+data Student { client: TestClient, ticket: Reply }
+
+fn sends(
+  name: Str,
+  seat: Str,
+  error_text: Str,
+  exercise: Str = "1",
+  private: Bool = false,
+) -> Student {
+  client = sign_up(name)
+  body = json.object().put("seat", seat).put("exercise", exercise).put("error", error_text)
+  ticket = client.post("/tickets", body.put("private", private).finish())
+  expect ticket.status() == 201
+  Student { client, ticket }
+}
+
+fn Student.id(self) -> Text { @ticket.text_at("id") }
+
+fn Student.withdraw(self) -> Reply { @client.post("/tickets/{@id()}/withdraw", "") }
+
+fn visit_by(helper: TestClient) -> Reply { helper.post("/visits", "") }
+
+// Returns a visit's seats, as in "A1 B2", or a refusal, as in "409 visit_full".
+fn outcome(reply: Reply) -> Text {
+  if reply.status() >= 400 { return "{reply.status()} {reply.text_at("error")}" }
+  seats(reply, "tickets")
+}
+
+// ## Adding
+
+test "a student with another problem joins the visit, leaves the queue and keeps their line" {
+  with_room(room => {
+    _ = sends("ann", "A1", name_error)
+    bo = sends("bo", "B2", index_error, exercise: "2")
+    visit = visit_by(room.tom)
+    expect outcome(visit) == "A1"
+    added = add(room.tom, visit, " b2 ")
+    expect added.status() == 200 and outcome(added) == "A1 B2"
+    for at in 0..2 {
+      expect added.text_at("tickets.{at}.status") == "being_helped"
+    }
+
+    for field in ["id", "started_at"] { expect added.text_at(field) == visit.text_at(field) }
+    expect room.tom.get("/queue").int_at("queue.size") == 0
+    expect visit_by(room.uma).status() == 204
+    expect bo.withdraw().status() == 409
+
+    kill()
+    start([])
+    expect room.uma.get("/visits").json_at("visits") == "[{added.body}]"
+    wait(4m + 30s)
+    finished = finish(room.tom, visit)
+    expect finished.int_at("minutes") == 5 and finished.json_at("shares") == "[3,2]"
+
+    report = room.report()
+    expect report.int_at("visits") == 1 and report.int_at("minutes") == 5
+    expect report.text_at("problems.0.exercise") == "1" and report.int_at("problems.0.minutes") == 3
+    expect report.text_at("problems.1.exercise") == "2" and report.int_at("problems.1.minutes") == 2
+  })
+}
+
+test "the sixth member can be added, and a seventh can't" {
+  with_room(room => {
+    for number in 1..=5 { _ = sends("s{number}", "S{number}", name_error) }
+    _ = sends("bo", "B2", index_error)
+    _ = sends("cy", "C3", zero_error)
+    visit = visit_by(room.tom)
+    expect outcome(visit) == "S1 S2 S3 S4 S5"
+    expect outcome(add(room.tom, visit, "B2")) == "S1 S2 S3 S4 S5 B2"
+    for seat in ["C3", "Z9"] {
+      expect outcome(add(room.tom, visit, seat)) == "409 visit_full"
+    }
+
+    expect outcome(visit_by(room.uma)) == "C3"
+
+    _ = finish(room.tom, visit)
+    expect outcome(add(room.tom, visit, "Z9")) == "409 visit_finished"
+  })
+}
+
+// ## Refusals
+
+test "a request to add that's refused changes nothing" {
+  with_room(room => {
+    _ = sends("ann", "A1", name_error)
+    _ = sends("bo", "B2", index_error)
+    cy = sends("cy", "C3", zero_error)
+    visit = visit_by(room.tom)
+    expect outcome(visit) == "A1" and outcome(visit_by(room.uma)) == "B2"
+    (before, queue) = (room.overview(), room.tom.get("/queue"))
+
+    for seat in ["A1", "B2", "Z9"] {
+      expect outcome(add(room.tom, visit, seat)) == "409 nobody_waiting"
+    }
+
+    expect outcome(add(room.uma, visit, "C3")) == "403 not_your_visit"
+    expect add(cy.client, visit, "C3").status() == 403
+    path = "/visits/{visit.text_at("id")}/add"
+    for body in [
+      "",
+      "\{}",
+      `{"seat":" "}`,
+      `{"seat":null}`,
+      `{"seat":3}`,
+      `{"seat":"C3","minutes":1}`,
+    ] {
+      expect room.tom.post(path, body).status() == 400
+    }
+
+    expect add(room.tom, visit, "C".repeat(61)).status() == 400
+    expect room.tom.post("{path}?seat=C3", `{"seat":"C3"}`).status() == 400
+    expect room.tom.post("/visits/unknown/add", `{"seat":"C3"}`).status() == 404
+    expect room.overview() == before
+
+    _ = finish(room.tom, visit)
+    expect outcome(add(room.tom, visit, "C3")) == "409 visit_finished"
+    expect seats(queue, "queue") == "C3" and room.tom.get("/queue").body == queue.body
+  })
+}
+
+test "a private student isn't added, and nobody is added to their visit" {
+  (ann_is_private, bo_is_private, code) = each(
+    (false, true, "private_ticket"),
+    (true, false, "private_visit"),
+    (true, true, "private_visit"),
+  )
+  with_room(room => {
+    _ = sends("ann", "A1", name_error, private: ann_is_private)
+    _ = sends("bo", "B2", name_error, private: bo_is_private)
+    visit = visit_by(room.tom)
+    before = room.overview()
+    for helper in [room.tom, room.ida] {
+      expect outcome(add(helper, visit, "B2")) == "409 {code}"
+      expect outcome(add(helper, visit, "Z9")) == "409 nobody_waiting"
+    }
+
+    expect room.overview() == before
+    expect outcome(visit_by(room.uma)) == "B2"
+  })
+}
