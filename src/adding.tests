@@ -44,9 +44,15 @@ fn sends(
 
 fn Student.id(self) -> Text { @ticket.text_at("id") }
 
+fn Student.is_still_stuck(self) {
+  expect answer(@client, @ticket, unstuck: false).status() == 200
+}
+
 fn Student.withdraw(self) -> Reply { @client.post("/tickets/{@id()}/withdraw", "") }
 
 fn visit_by(helper: TestClient) -> Reply { helper.post("/visits", "") }
+
+fn Room.visit_and_finish(self) { expect finish(@tom, visit_by(@tom)).status() == 200 }
 
 // Returns a visit's seats, as in "A1 B2", or a refusal, as in "409 visit_full".
 fn outcome(reply: Reply) -> Text {
@@ -106,7 +112,125 @@ test "the sixth member can be added, and a seventh can't" {
   })
 }
 
+// ## Who is at a seat
+
+test "a seat is matched whole, without case or spaces at either end" {
+  seats_sent = [
+    (" b2\t", "B2", true),
+    ("Étage 2", "\u{a0}e\u{301}TAGE 2 ", true),
+    ("B 2", "B2", false),
+    ("B22", "B2", false),
+  ]
+  (sat_at, asked_for, is_match) = seats_sent[each(0..seats_sent.size)]
+  with_room(room => {
+    _ = sends("ann", "A1", name_error)
+    _ = sends("bo", sat_at, index_error)
+    expect outcome(add(room.tom, visit_by(room.tom), asked_for))
+      == if is_match { "A1 {sat_at}" } else { "409 nobody_waiting" }
+  })
+}
+
+test "of the students at one seat, it's the first in the usual order" {
+  with_room(room => {
+    bo = sends("bo", "B2", index_error)
+    room.visit_and_finish()
+    bo.is_still_stuck()
+    _ = sends("ann", "A1", name_error)
+    cy = sends("cy", "B2", zero_error)
+    visit = visit_by(room.tom)
+    expect outcome(visit) == "A1"
+    expect add(room.tom, visit, "B2").text_at("tickets.1.id") == cy.id()
+    expect add(room.tom, visit, "B2").text_at("tickets.2.id") == bo.id()
+    expect outcome(add(room.tom, visit, "B2")) == "409 nobody_waiting"
+  })
+}
+
+test "a private student at a seat isn't passed over for the next one there" {
+  with_room(room => {
+    _ = sends("ann", "A1", name_error)
+    bo = sends("bo", "B2", index_error)
+    pia = sends("pia", "B2", index_error, private: true)
+    cy = sends("cy", "B2", index_error)
+    visit = visit_by(room.tom)
+    expect add(room.tom, visit, "B2").text_at("tickets.1.id") == bo.id()
+    expect outcome(add(room.tom, visit, "B2")) == "409 private_ticket"
+    expect pia.withdraw().status() == 200
+    expect add(room.tom, visit, "B2").text_at("tickets.2.id") == cy.id()
+  })
+}
+
+// ## Minutes and turns
+
+test "those who join late share the whole visit, and get odd minutes in the order of adding" {
+  with_room(room => {
+    _ = sends("ann", "A1", name_error)
+    visit = visit_by(room.tom)
+    wait(7m)
+    bo = sends("bo", "B2", index_error)
+    _ = sends("cy", "C3", zero_error)
+    wait(3s)
+    expect outcome(add(room.tom, visit, "C3")) == "A1 C3"
+    expect outcome(add(room.ida, visit, "B2")) == "A1 C3 B2"
+    wait(20s)
+    expect finish(room.tom, visit, "?minutes=5").json_at("shares") == "[2,2,1]"
+
+    report = room.report()
+    expect report.text_at("problems.2.problem") == index_error
+    expect report.int_at("problems.2.longest_wait_seconds") == 3
+    bo.is_still_stuck()
+    queue = room.tom.get("/queue")
+    expect queue.text_at("queue.0.waiting_since") == bo.ticket.text_at("waiting_since")
+    expect queue.int_at("queue.0.minutes_had") == 1
+  })
+}
+
+test "adding to a visit that's out of turn leaves the turns, and the odd minutes, as they were" {
+  with_room(room => {
+    expect room.ida.put("/labs/{room.id}/wait-limit", `{"seconds":5}`).status() == 200
+    ann = sends("ann", "A1", name_error)
+    room.visit_and_finish()
+    dee = sends("dee", "D4", "KeyboardInterrupt")
+    room.visit_and_finish()
+    for student in [ann, dee] { student.is_still_stuck() }
+    wait(6s)
+    _ = sends("bo", "B2", index_error)
+    _ = sends("cy", "C3", name_error)
+    _ = sends("eve", "E5", zero_error)
+
+    toms = visit_by(room.tom)
+    expect outcome(toms) == "A1 C3" and toms.json_at("out_of_turn") == "true"
+    added = add(room.tom, toms, "B2")
+    expect outcome(added) == "A1 C3 B2" and added.json_at("out_of_turn") == "true"
+    queue = room.uma.get("/queue")
+    expect seats(queue, "queue") == "E5 D4" and queue.json_at("queue.1.overdue") == "true"
+    umas = visit_by(room.uma)
+    expect outcome(umas) == "E5" and umas.json_at("out_of_turn") == "false"
+
+    wait(90s)
+    finished = finish(room.tom, toms)
+    expect finished.int_at("minutes") == 2 and finished.json_at("shares") == "[1,1,0]"
+  })
+}
+
 // ## Refusals
+
+test "as with finishing, only the open lab's visits are found" {
+  with_room(room => {
+    _ = sends("ann", "A1", name_error)
+    visit = finish(room.tom, visit_by(room.tom))
+    bo = sends("bo", "B2", index_error)
+    expect room.ida.post("/labs/{room.id}/close", "").status() == 200
+    expect outcome(add(room.tom, visit, "B2")) == "409 no_open_lab"
+
+    _ = open_lab(room.ida)
+    expect add(room.tom, visit, "B2").status() == 404
+
+    // Bo's ticket ended with its lab.
+    _ = sends("cy", "C3", zero_error)
+    expect outcome(add(room.tom, visit_by(room.tom), bo.ticket.text_at("seat")))
+      == "409 nobody_waiting"
+  })
+}
 
 test "a request to add that's refused changes nothing" {
   with_room(room => {
