@@ -1,5 +1,6 @@
 // These tests run the real server, and add students to visits that are under way.
 import json
+import tasks
 import server/scenarios { Reply, TestClient, kill, start, wait }
 import ./main
 import ./scene {
@@ -288,5 +289,68 @@ test "a private student isn't added, and nobody is added to their visit" {
 
     expect room.overview() == before
     expect outcome(visit_by(room.uma)) == "B2"
+  })
+}
+
+// ## Races and faults
+
+// Tom is with Ann and Uma with Cy, and Bo is waiting. Returns Bo and the two visits.
+fn Room.bo_is_left_over(self) -> (Student, Reply, Reply) {
+  _ = sends("ann", "A1", name_error)
+  _ = sends("cy", "C3", zero_error)
+  (sends("bo", "B2", index_error), visit_by(@tom), visit_by(@uma))
+}
+
+test "whoever goes for a waiting student at the same time, just one of them succeeds" {
+  with_room(room => {
+    (bo, toms, umas) = room.bo_is_left_over()
+    statuses = simulate(only: [], () => tasks.map_index(4, at => match at {
+      0 => add(room.tom, toms, "B2").status()
+      1 => add(room.uma, umas, "B2").status()
+      2 => visit_by(room.ida).status()
+      else => bo.withdraw().status()
+    }))
+
+    expect statuses is [200, 409, 204, 409]
+      | [409, 200, 204, 409]
+      | [409, 409, 201, 409]
+      | [409, 409, 204, 200]
+    expect room.ida.get("/visits").body.count(bo.id()) == if statuses[3] == 200 { 0 } else { 1 }
+  })
+}
+
+test "a student who is added as the visit finishes either shares it or is still waiting" {
+  with_room(room => {
+    (bo, toms, _) = room.bo_is_left_over()
+    wait(90s)
+    replies = simulate(only: [], () => tasks.map_index(2, at => match at {
+      0 => add(room.ida, toms, "B2")
+      else => finish(room.tom, toms)
+    }))
+
+    status = bo.client.get("/tickets").text_at("tickets.0.status")
+    expect (outcome(replies[0]), replies[1].json_at("shares"), status) is (
+      "A1 B2",
+      "[1,1]",
+      "visited",
+    ) | ("409 visit_finished", "[2]", "waiting")
+  })
+}
+
+test "whatever fails, a student is in the visit or in the queue, and a retry adds nobody else" {
+  set_time_limit(120s)
+  with_room(room => {
+    (_, toms, _) = room.bo_is_left_over()
+    _ = sends("dee", "B2", index_error)
+    retrying = room.tom.with_header("idempotency-key", "add")
+    first_try = simulate(() => add(retrying, toms, "B2"))
+
+    places =
+      (seats(room.tom.get("/visits"), "visits.0.tickets"), seats(room.tom.get("/queue"), "queue"))
+    expect places is ("A1 B2", "B2")
+      or (places is ("A1", "B2 B2") and first_try.end is not :status(200))
+
+    expect outcome(add(retrying, toms, "B2")) == "A1 B2"
+    expect seats(room.tom.get("/queue"), "queue") == "B2"
   })
 }

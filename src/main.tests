@@ -8,7 +8,8 @@ import server/scenarios { Reply, TestClient, anonymous, kill, start, wait }
 import server/two_worlds
 import ./model { Model, student_count }
 import ./scene {
-  answer, ask, assistant, finish, instructor, log_in, open_lab, seats, server_settings, sign_up,
+  add, answer, ask, assistant, finish, instructor, log_in, open_lab, seats, server_settings,
+  sign_up,
 }
 
 with scenarios
@@ -886,7 +887,10 @@ fn set_up_student(name: Str) -> Customer {
   ticket = ask(student, name, "{name} is stuck")
   _ = ida.delete("/class")
   helper = assistant("{name}-helper")
-  _ = finish(helper, helper.post("/visits", ""))
+  visit = helper.post("/visits", "")
+  _ = ask(sign_up("{name}-neighbor"), "next to {name}")
+  _ = add(helper, visit, "next to {name}")
+  _ = finish(helper, visit)
   _ = answer(student, ticket, unstuck: true)
   Customer {
     people: [student],
@@ -1002,6 +1006,23 @@ test "Bo can't tell that Ann is in his visit while it lasts" {
     anns = worlds.secretly(owner: ann, outsiders: [bo, anonymous()], () => ask(ann, "A1"))
     _ = ask(bo, "B2")
     expect seats(tom.post("/visits", ""), "tickets").ends_with("B2")
+    pry(bo, anns)
+  })
+}
+
+test "Bo can't tell that Ann has been added to his visit while it lasts" {
+  set_time_limit(120s)
+  two_worlds.run(with_lab, worlds => {
+    (tom, ann, bo) = (assistant("tom"), sign_up("ann"), sign_up("bo"))
+    _ = ask(bo, "B2")
+    visit = tom.post("/visits", "")
+    anns = worlds.secretly(owner: ann, outsiders: [bo, anonymous()], () => {
+      ticket = ask(ann, "A1")
+      expect add(tom, visit, "A1").status() == 200
+      ticket
+    })
+
+    expect add(bo, visit, "A1").status() == 403
     pry(bo, anns)
   })
 }
