@@ -6,7 +6,7 @@ import server/access_test { Customer }
 import server/request_search
 import server/scenarios { Reply, TestClient, anonymous, kill, start, wait }
 import server/two_worlds
-import ./model { Model, student_count }
+import ./model { desk_count, Model, student_count }
 import ./scene {
   add, answer, ask, assistant, finish, instructor, log_in, open_lab, seats, server_settings,
   sign_up,
@@ -757,7 +757,12 @@ fn pick_mistake(edit rng: random.Rng) -> (Int, Text) {
   }
 }
 
-fn seats_of(students: [Int]) -> Text { students.map(student => "S{student}").join(" ") }
+// The two at a desk write it in different cases, which tells them apart in a reply.
+fn seat_of(student: Int) -> Text {
+  if student < desk_count { "S{student}" } else { "s{student - desk_count}" }
+}
+
+fn seats_of(students: [Int]) -> Text { students.map(student => seat_of(student)).join(" ") }
 
 data VisitUnderWay { reply: Reply, planned: model.Visit, started_minute: Int }
 
@@ -799,11 +804,21 @@ test "a busy lab goes as the plain model says" (seed: u64) {
       }
 
       (who, helper) = (rng.below(student_count), rng.below(helpers.size))
+      if edit under_way.get(helper) is some(visit) and rng.below(4) == 0 {
+        desk = rng.below(desk_count)
+        reply = add(helpers[helper], visit.reply, "S{desk}")
+        if expected.add(edit visit.planned, desk) is some(code) {
+          expect reply.status() == 409 and reply.text_at("error") == code
+        } else {
+          expect seats(reply, "tickets") == seats_of(visit.planned.listed)
+        }
+      }
+
       match if step < 20 { 0 } else { rng.below(10) } {
         0..=1 => {
           (mistake, error_text) = pick_mistake(edit rng)
           private = rng.below(6) == 0
-          reply = ask(students[who], "S{who}", error_text, private)
+          reply = ask(students[who], seat_of(who), error_text, private)
           refusal = if expected.is_kept_out(who) { 403 } else { 409 }
           expect reply.status() == if expected.ask(who, mistake, private) { 201 } else { refusal }
           if reply.status() == 201 { tickets[who] = reply }

@@ -4,6 +4,9 @@
 
 pub const student_count = 9
 
+// A student sits at the desk that their number leaves over, so most desks have two.
+pub const desk_count = 5
+
 pub type Stage = waiting | being_helped | visited
 
 // `turn` counts the tickets that were opened before this one, and `stretch` the minutes since it
@@ -16,7 +19,12 @@ pub data Ask {
   stretch: Int = 0,
 }
 
-pub data Visit { listed: List<Int>, in_usual_order: List<Int>, is_out_of_turn: Bool }
+pub data Visit {
+  listed: List<Int>,
+  in_usual_order: List<Int>,  // those that it began with
+  added: List<Int> = [],
+  is_out_of_turn: Bool,
+}
 
 pub data Model {
   asks: Map<Int, Ask> = Map(),  // by student
@@ -82,9 +90,22 @@ pub fn Model.start_visit(edit self) -> Visit? {
   Visit { listed, in_usual_order: queue.filter(student => listed.has(student)), is_out_of_turn }
 }
 
+// Returns the code of the refusal, if there is one.
+pub fn Model.add(edit self, edit visit: Visit, desk: Int) -> Text? {
+  if visit.listed.size == 6 { return "visit_full" }
+  at_desk = @queue().filter(student => student % desk_count == desk)
+  newcomer = at_desk.first() else return "nobody_waiting"
+  if @asks[visit.listed[0]].is_private { return "private_visit" }
+  if @asks[newcomer].is_private { return "private_ticket" }
+  @asks[newcomer].stage = :being_helped
+  visit.listed.push(newcomer)
+  visit.added.push(newcomer)
+  none
+}
+
 // Deals the minutes out one at a time, as if they were cards.
 pub fn Model.finish_visit(edit self, visit: Visit, minutes: Int) {
-  group = visit.in_usual_order
+  group = visit.in_usual_order + visit.added
   for minute in 0..minutes {
     student = group[minute % group.size]
     @minutes_by_student[student] += 1
