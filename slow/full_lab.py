@@ -16,6 +16,8 @@ from concurrent.futures import ThreadPoolExecutor
 PROGRAM = sys.argv[1]
 PORT = sys.argv[2] if len(sys.argv) > 2 else "8095"
 TICKETS = 5000
+# The longest seat, with capitals and separate accents, which take the most work to compare.
+SEAT = "Ω\u0314\u0342\u0345" * 15
 
 
 def call(method, path, status, token=None, body=None, source="127.0.0.1"):
@@ -31,9 +33,9 @@ def call(method, path, status, token=None, body=None, source="127.0.0.1"):
     return json.loads(reply)
 
 
-def timed(method, path, status, token):
+def timed(method, path, status, token, body=None):
     started = time.monotonic()
-    reply = call(method, path, status, token)
+    reply = call(method, path, status, token, body)
     print(f"{method} {path}: {time.monotonic() - started:.2f} s")
     return reply
 
@@ -45,7 +47,7 @@ def join_and_ask(number, status=201):
     # These are 123 of the longest words that are kept, in letters of two bytes.
     letters = random.Random(number)
     error = " ".join("".join(letters.choices("абвгдежзик", k=40)) for _ in range(123))
-    ticket = call("POST", "/tickets", status, token, {"seat": "A1", "exercise": "1", "error": error})
+    ticket = call("POST", "/tickets", status, token, {"seat": SEAT, "exercise": "1", "error": error})
     return ticket.get("id"), token
 
 
@@ -69,6 +71,13 @@ def work_on_full_lab():
     assert all(place["overdue"] for place in queue) and queue[TICKETS - 1]["next"]
     visit = timed("POST", "/visits", 201, ida)
     assert visit["out_of_turn"] and visit["tickets"][0]["id"] == ticket
+
+    # Everyone shares one seat, so looking for another goes through them all.
+    add = f"/visits/{visit['id']}/add"
+    assert timed("POST", add, 409, ida, {"seat": "Z9"})["error"] == "nobody_waiting"
+    for size in range(2, 7):
+        assert len(timed("POST", add, 200, ida, {"seat": SEAT})["tickets"]) == size
+    assert timed("POST", add, 409, ida, {"seat": SEAT})["error"] == "visit_full"
     timed("POST", f"/visits/{visit['id']}/finish", 200, ida)
 
     report = timed("GET", f"/labs/{lab}/report", 200, ida)
