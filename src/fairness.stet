@@ -1,5 +1,7 @@
-// Who a visit has to go to, in terms of the saved tickets alone. `State.rules` requires this of
-// every route. None of it runs, and it shares only `Problem.matches` with the code that chooses.
+// Who a visit has to go to, and who is added to one, in terms of the saved tickets alone.
+// `State.rules` requires the first of every route. None of it runs, and it shares only
+// `Problem.matches` and `unicode.name_key` with the code that chooses.
+import unicode
 import ./state { State, Visit, VisitKey }
 import ./ticket { TicketKey }
 
@@ -106,6 +108,18 @@ pub spec fn is_next_visit(state: State, lab: Str, visit: Visit) -> Bool {
     and every other: TicketKey {
       if is_waiting(state, lab, other) { is_not_left_out(state, lab, group, other) }
     }
+}
+
+pub spec fn is_waiting_at(state: State, lab: Str, key: TicketKey, seat: Str) -> Bool {
+  ticket = state.tickets.row(key) else return false
+  is_waiting(state, lab, key) and unicode.name_key(ticket.seat) == unicode.name_key(seat)
+}
+
+// Whether this is the student whom a visit gains when that seat is added to it.
+pub spec fn is_first_at(state: State, lab: Str, key: TicketKey, seat: Str) -> Bool {
+  is_waiting_at(state, lab, key, seat) and every other: TicketKey {
+    if is_waiting_at(state, lab, other, seat) { deserves_as_much(state, lab, key, other) }
+  }
 }
 
 // Whether a visit is for `me`, or for an overdue student who has waited at least as long.

@@ -37,6 +37,12 @@ pub fn next_visit(state: State, lab: Str, assistant: Str, now: Moment) -> Visit?
 
 // Returns the first in the usual order of those who are waiting at a seat.
 pub fn first_at_seat(state: State, lab: Str, seat: Str, now: Moment) -> TicketKey? {
+  claim if result is some(key) {
+    fairness.is_first_at(state, lab, key, seat)
+  } else {
+    every key: TicketKey { not fairness.is_waiting_at(state, lab, key, seat) }
+  }
+
   wanted = unicode.name_key(seat)
   queue = turns.in_order(waiting_in(state, lab, now))
   queue.first_where(one => unicode.name_key(one.ticket.seat) == wanted)?.key

@@ -124,6 +124,7 @@ fn add(by: Assistant, request: Request, id: Str, newcomer: Newcomer) -> Response
       fail error.conflict("That seat's student asked for private help.", code: "private_ticket")
     }
 
+    if visit.tickets.has(key) { panic("a waiting ticket isn't in a visit that's under way") }
     ticket.move_to(:being_helped, tx.now)
     state.tickets.put(key, ticket)
     visit.tickets.push(key)
