@@ -19,6 +19,7 @@ const traceback = """
 const python = Tool {
   layouts: [
     traceback,
+    "  File \"mean.py\", line 4, in <module>\n    mean()\nMESSAGE",
     "E\n======\nERROR: test_mean (__main__.Mean.test_mean)\n------\n{traceback}\n\nFAILED (errors=1)",
     "ERROR:root:no marks\n{traceback}",
     "Enter a mark: x\nError: please type a number\nEnter a mark: {traceback}",
@@ -84,6 +85,29 @@ const java = Tool {
   ],
 }
 
+const javac = Tool {
+  layouts: [
+    "Sum.java:3: error: MESSAGE\nSum.java:4: error: unreachable statement",
+    "Sum.java:3: error: MESSAGE\n    int total = count\n                ^\n1 error",
+  ],
+  messages: [
+    ("cannot find symbol", "error: cannot find symbol"),
+    ("';' expected", "error: ';' expected"),
+  ],
+}
+
+const gcc = Tool {
+  layouts: [
+    "sum.c: In function ‘main’:\nsum.c:4:1: error: MESSAGE\n    4 | total = 1\n      | ^~~~~",
+    "sum.c:3:1: warning: label ‘error’ defined but not used\n    3 | error: return 1;\n"
+      + "sum.c:4:1: error: MESSAGE",
+  ],
+  messages: [
+    ("‘total’ undeclared", "error: _ undeclared"),
+    ("expected ';' before 'return'", "error: expected ';' before _"),
+  ],
+}
+
 const node = Tool {
   layouts: [
     "/home/ann/sum.js:1\nconst reply = \{ error: total };\n                       ^\n\nMESSAGE",
@@ -136,7 +160,11 @@ const rust = Tool {
 }
 
 const ghc = Tool {
-  layouts: ["Sum.hs:3:8: error:\n    MESSAGE\n  |\n3 | main = total\n  |        ^^^^^"],
+  layouts: [
+    "Sum.hs:3:8: error:\n    MESSAGE\n  |\n3 | main = total\n  |        ^^^^^",
+    "Sum.hs:2:1: warning: [-Wtabs]\n    Tab character found here.\nSum.hs:3:8: error:\n    MESSAGE",
+    "[1 of 1] Compiling Main\nSum.hs:3:8: error:\n    MESSAGE\nSum.hs:9:1: error:\n    Ambiguous type",
+  ],
   messages: [
     ("Not in scope: ‘total’", "error: Not in scope: _"),
     ("parse error on input ‘=’", "error: parse error on input '='"),
@@ -150,6 +178,8 @@ const tools: List<Tool> = [
   c_program,
   cpp_program,
   java,
+  javac,
+  gcc,
   node,
   go_compiler,
   go_program,
@@ -175,6 +205,51 @@ test "different mistakes don't match for what's printed around them" {
     for at, one in problems {
       expect one.matches(one) and not problems[..at].any(other => one.matches(other))
     }
+  }
+}
+
+// Returns each tool's messages in each of its layouts.
+fn all_outputs() -> List<Text> {
+  tools.flat_map(tool => tool.layouts.flat_map(layout => {
+    tool.messages.map(message => layout.replace("MESSAGE", message.0))
+  }))
+}
+
+// ## What's typed ahead of the output
+
+test "a line that's typed above an output never changes its problem" {
+  typed = each("I get this error:", "Compilation Error: ", "ERROR:", "error:\nthe error:", "Help!")
+  gap = each("\n", "\r\n\r\n", "\n ")
+  for output in all_outputs() {
+    expect Problem("3", typed + gap + output) == Problem("3", output)
+  }
+}
+
+expect Problem("3", "I get this error:\n{gcc_warning}") == Problem("3", gcc_warning)
+
+// With nothing else to go by, such a line counts.
+expect gist.of("I get this error:\nthe list is empty").text == "error: the list is empty"
+expect gist.of("{gcc_warning}\nthen this error:\nno marks").text == "error: no marks"
+
+// `place` picks one of the outputs' lines.
+data Scrap { place: u16, indent: u8 }
+
+// Returns a text of lines from any of the tools, in any order.
+fn jumble(scraps: [Scrap]) -> Text {
+  lines = all_outputs().join("\n").lines().map(line => copy line)
+  scraps
+    .map(scrap => " ".repeat(Int(scrap.indent) % 3 * 2) + lines[Int(scrap.place) % lines.size])
+    .join("\n")
+}
+
+test "spaces and tabs at the start never change a text's problem" (
+  are_tabs: List<Bool>,
+  scraps: List<Scrap>,
+  any_text: Text,
+) {
+  space = are_tabs.map(is_tab => if is_tab { "\t" } else { " " }).join("")
+  for text in all_outputs() + [jumble(scraps), any_text] {
+    expect Problem("3", space + text.trim_start()) == Problem("3", text)
   }
 }
 
