@@ -6,42 +6,82 @@ import ./tokens { is_word, starts_with, Token }
 // warning is taken whole.
 pub fn find(error_text: Str) -> List<Token> {
   lines = lines_of(error_text)
+  known_error(lines) else first_message(without_introductions(lines)) else whole(lines)
+}
+
+// A line that ends in "error:" may only announce one, so it's left out.
+fn known_error(lines: [Line]) -> List<Token>? {
+  message = try first_message(lines.filter(line => not line.ends_in_error()))
+  if is_warning(message) { none } else { message }
+}
+
+// Drops a line such as "I get this error:" if a compiler's message follows it.
+fn without_introductions(lines: [Line]) -> List<Line> {
+  last = lines.find_last_where(line => {
+    from_label(line.parts) is not none and not line.is_introduction()
+  }) else 0
+
+  lines[..last].filter(line => not line.is_introduction()) + lines[last..]
+}
+
+fn first_message(pasted: [Line]) -> List<Token>? {
+  lines = with_first_line_aligned(pasted)
   if python_exception(lines) is some(message) { return message }
 
   var found = List<Found>()
   for at, line in lines {
     if message_at(lines[at..]) is some(message) {
-      found.push(Found {
-        rank: (line.is_echo, starts_with(message, ["warning"]), line.indent),
-        message,
-      })
+      found.push(Found { rank: (line.is_echo, is_warning(message), line.indent / 2), message })
     }
   }
 
-  if found.min_by(one => one.rank) is some(first) { return first.message }
-  lines.flat_map(line => without_location(line.parts))
+  found.min_by(one => one.rank)?.message
 }
 
 // The lowest rank is the best. Echoed source code can look like a message, but it's either
-// underlined or indented further.
+// underlined or indented further, and by more than a stray space.
 data Found { rank: (Bool, Bool, Int), message: List<Token> }
 
-// `text` is trimmed, and isn't empty.
+fn is_warning(message: [Token]) -> Bool { starts_with(message, ["warning"]) }
+
+fn whole(lines: [Line]) -> List<Token> { lines.flat_map(line => without_location(line.parts)) }
+
+// `text` is trimmed, and isn't empty. A tab adds 2 to `indent`.
 data Line { text: Str, parts: List<Token>, indent: Int, is_echo: Bool }
+
+fn Line.ends_in_error(self) -> Bool {
+  @parts is [.., last_word, :mark(':')] and is_word(last_word, ["error"])
+}
+
+// Unlike a student, GHC writes a location first, as in "Main.hs:3:8: error:".
+fn Line.is_introduction(self) -> Bool { @ends_in_error() and not @text.ends_with(": error:") }
+
+fn Line.is_frame(self) -> Bool { @text.starts_with(`File "`) }
 
 fn lines_of(error_text: Str) -> List<Line> {
   all = error_text.lines()
   var lines = List<Line>()
   for at, line in all {
     if line.is_blank() { continue }
+    space = line[..line.size - line.trim_start().size]
     lines.push(Line {
       text: line.trim(),
       parts: tokens.split(line),
-      indent: line.size - line.trim_start().size,
+      indent: space.size + space.count("\t"),
       is_echo: all.get(at + 1) is some(next) and is_underline(next),
     })
   }
 
+  lines
+}
+
+// Pasting easily adds or loses space at the start, so the first line's own indent is ignored. It's
+// put level with the margin of the rest, or inside that if it's a traceback's frame.
+fn with_first_line_aligned(pasted: [Line]) -> List<Line> {
+  var lines: List<Line> = copy pasted
+  if lines.is_empty() { return lines }
+  margin = lines[1..].map(line => line.indent).min() else 0
+  lines[0].indent = if lines[0].is_frame() { margin + 1 } else { margin }
   lines
 }
 
@@ -52,7 +92,7 @@ fn is_underline(line: Str) -> Bool {
 // A traceback ends with its exception, whatever that's called. Anything before it that looks like
 // an error is a test's heading, or the program's own output.
 fn python_exception(lines: [Line]) -> List<Token>? {
-  frame = try lines.find_where(line => line.text.starts_with(`File "`))
+  frame = try lines.find_where(line => line.is_frame())
   for line in lines[frame..] {
     (path, detail) = line.text.cut_text(": ")
     class = path.cut_last('.').1 else path
