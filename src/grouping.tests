@@ -60,3 +60,57 @@ test "a space or a tab before the first of two errors doesn't make the second co
   second = "A.java:4: error: incompatible types: possible lossy conversion from double to int"
   expect_visits([" {first}\n{second}", first, second, "\t{first}\n{second}"], "Ann Bo Dee, Cy")
 }
+
+// ## Errors whose reason comes further down
+
+const in_main = `Exception in thread "main"`
+
+test "Eclipse's compile errors go by their first reason" {
+  unresolved = "{in_main} java.lang.Error: Unresolved compilation"
+  frame = "\n\n\tat Sum.main(Sum.java:4)"
+  undeclared = "total cannot be resolved to a variable"
+  mismatch = "Type mismatch: cannot convert from double to int"
+  expect_visits(
+    [
+      "{unresolved} problem: \n\t{undeclared}{frame}",
+      "{unresolved} problem: \n\tSyntax error, insert \";\" to complete BlockStatements{frame}",
+      "{unresolved} problem: \n\t{mismatch}{frame}",
+      "{unresolved} problems: \n\t{undeclared}\n\t{mismatch}{frame}",
+    ],
+    "Ann Dee, Bo, Cy",
+  )
+}
+
+test "Java's exceptions go by their cause" {
+  caused_by = "{in_main} java.lang.ExceptionInInitializerError\nCaused by: java.lang."
+  frame = "\n\tat A.<clinit>(A.java:2)"
+  expect_visits(
+    [
+      "{caused_by}NumberFormatException: For input string: \"x\"{frame}",
+      "{caused_by}ArrayIndexOutOfBoundsException: Index 2 out of bounds for length 1{frame}",
+      "{in_main} java.lang.NumberFormatException: For input string: \"ten\"",
+    ],
+    "Ann Cy, Bo",
+  )
+}
+
+const name_error = "NameError: name 'x' is not defined"
+const zero_error = "ZeroDivisionError: division by zero"
+
+fn traceback(exception: Str) -> Text {
+  "Traceback (most recent call last):\n  File \"a.py\", line 2, in <module>\n    f()\n{exception}"
+}
+
+test "a chain of Python's tracebacks goes by the last, and separate ones by the first" {
+  handled = traceback("ValueError: invalid literal for int() with base 10: 'x'")
+    + "\n\nDuring handling of the above exception, another exception occurred:\n\n"
+  expect_visits(
+    [
+      handled + traceback(name_error),
+      handled + traceback(zero_error),
+      name_error,
+      "{traceback(zero_error)}\n{traceback(name_error)}",
+    ],
+    "Ann Cy, Bo Dee",
+  )
+}
