@@ -16,6 +16,8 @@ const traceback = """
   MESSAGE
   """
 
+const while_handling = "During handling of the above exception, another exception occurred:"
+
 const python = Tool {
   layouts: [
     traceback,
@@ -23,8 +25,9 @@ const python = Tool {
     "E\n======\nERROR: test_mean (__main__.Mean.test_mean)\n------\n{traceback}\n\nFAILED (errors=1)",
     "ERROR:root:no marks\n{traceback}",
     "Enter a mark: x\nError: please type a number\nEnter a mark: {traceback}",
-    "{traceback}\n\nDuring handling of the above exception, another exception occurred:\n\n"
-      + traceback.replace("MESSAGE", "EOFError: EOF when reading a line"),
+    traceback.replace("MESSAGE", "EOFError: EOF when reading a line")
+      + "\n\n{while_handling}\n\n{traceback}",
+    "{traceback}\n" + traceback.replace("MESSAGE", "EOFError: EOF when reading a line"),
   ],
   messages: [
     ("ZeroDivisionError: division by zero", "ZeroDivisionError: division by zero"),
@@ -82,6 +85,24 @@ const java = Tool {
     ("java.util.InputMismatchException", "InputMismatchException"),
     ("Sum$OverdrawnException", "OverdrawnException"),
     ("Sum$EmptyException: no items", "EmptyException: no items"),
+  ],
+}
+
+const unresolved = "java.lang.Error: Unresolved compilation"
+
+const eclipse = Tool {
+  layouts: [
+    "Exception in thread \"main\" {unresolved} problem: \n\tMESSAGE\n\n\tat Sum.main(Sum.java:4)",
+    "{unresolved} problems: \n\tMESSAGE\n\tUnhandled exception type IOException",
+    "java.lang.ExceptionInInitializerError\nCaused by: {unresolved} problem:\n\tMESSAGE",
+  ],
+  messages: [
+    (
+      "Syntax error, insert \";\" to complete Statement",
+      "Syntax error, insert ';' to complete Statement",
+    ),
+    ("Duplicate local variable total", "Duplicate local variable _"),
+    ("Unreachable code", "Unreachable code"),
   ],
 }
 
@@ -178,6 +199,7 @@ const tools: List<Tool> = [
   c_program,
   cpp_program,
   java,
+  eclipse,
   javac,
   gcc,
   node,
@@ -252,6 +274,70 @@ test "spaces and tabs at the start never change a text's problem" (
     expect Problem("3", space + text.trim_start()) == Problem("3", text)
   }
 }
+
+// ## Chains of exceptions
+
+// `links` are the ways to print an exception that's chained to the one above.
+data Runtime { alone: Text, links: List<Text>, exceptions: List<Text> }
+
+const suppressed = "\tSuppressed: java.io.IOException: closed\n\tCaused by: java.io.EOFException"
+
+const runtimes: List<Runtime> = [
+  Runtime {
+    alone: traceback,
+    links: [
+      "\n{while_handling}\n\n{traceback}",
+      "\nThe above exception was the direct cause of the following exception:\n\n{traceback}",
+    ],
+    exceptions: python.messages.map(message => copy message.0),
+  },
+  // A student may leave out the frames.
+  Runtime {
+    alone: "MESSAGE",
+    links: ["{while_handling}\nMESSAGE"],
+    exceptions: ["KeyError: 'ann'", "ValueError: too many values", "KeyboardInterrupt"],
+  },
+  Runtime {
+    alone: java.layouts[0],
+    links: [
+      "Caused by: MESSAGE\n\tat Sum.add(Sum.java:9)\n\t... 1 more",
+      "{suppressed}\nCaused by: MESSAGE\n{suppressed}",
+    ],
+    exceptions: java.messages.map(message => copy message.0),
+  },
+  Runtime {
+    alone: "MESSAGE\n    at main (sum.js:1:9)",
+    links: ["  [cause]: MESSAGE\n      at add (sum.js:4:3)"],
+    exceptions: node.messages.map(message => copy message.0),
+  },
+]
+
+// `exception` and `link` pick from a runtime's. With no link, it's separate from the one above.
+data Raised { exception: u8, link: u8? }
+
+test "the last exception of the first chain has the problem that it has alone" (
+  first: u8,
+  later: List<Raised>,
+) {
+  for runtime in runtimes {
+    var last = Int(first) % runtime.exceptions.size, has_ended = false
+    var text = runtime.alone.replace("MESSAGE", runtime.exceptions[last])
+    for raised in later {
+      exception = Int(raised.exception) % runtime.exceptions.size
+      layout = raised.link.map(link => runtime.links[Int(link) % runtime.links.size][..])
+      text.add("\n" + (layout else runtime.alone).replace("MESSAGE", runtime.exceptions[exception]))
+      if layout is none { has_ended = true }
+      if not has_ended { last = exception }
+    }
+
+    expect gist.of(text) == gist.of(runtime.alone.replace("MESSAGE", runtime.exceptions[last]))
+  }
+}
+
+// A cause counts whatever it's called, and a text that's cut short goes by what it has.
+expect gist.of("RuntimeException\nCaused by: Overdrawn: too low").text == "Overdrawn: too low"
+expect gist.of("KeyError: 'ann'\n{while_handling}\nTraceback").text == "KeyError: _"
+expect gist.of("{unresolved} problem:").text == "Error: Unresolved compilation problem:"
 
 // ## Stripping names
 
