@@ -24,23 +24,56 @@ fn without_introductions(lines: [Line]) -> List<Line> {
   lines[..last].filter(line => not line.is_introduction()) + lines[last..]
 }
 
+// Of a chain of exceptions, this returns the last.
 fn first_message(pasted: [Line]) -> List<Token>? {
   lines = with_first_line_aligned(pasted)
-  if python_exception(lines) is some(message) { return message }
-
-  var found = List<Found>()
-  for at, line in lines {
-    if message_at(lines[at..]) is some(message) {
-      found.push(Found { rank: (line.is_echo, is_warning(message), line.indent / 2), message })
-    }
-  }
-
-  found.min_by(one => one.rank)?.message
+  var found = try (python_exception(lines, from: 0) else best_ranked(lines))
+  while next_in_chain(lines, after: found.at) is some(next) { found = next }
+  found.message
 }
+
+// `at` is the position of the message's line.
+data Found { at: Int, message: List<Token> }
 
 // The lowest rank is the best. Echoed source code can look like a message, but it's either
 // underlined or indented further, and by more than a stray space.
-data Found { rank: (Bool, Bool, Int), message: List<Token> }
+fn best_ranked(lines: [Line]) -> Found? {
+  var found = List<Found>()
+  for at in 0..lines.size {
+    if message_at(lines[at..]) is some(message) { found.push(Found { at, message }) }
+  }
+
+  found.min_by(one => (lines[one.at].is_echo, is_warning(one.message), lines[one.at].indent / 2))
+}
+
+const python_links: List<Text> = [
+  "During handling of the above exception, another exception occurred:",
+  "The above exception was the direct cause of the following exception:",
+]
+
+// Returns the next error, if it's chained to the one at `after`.
+fn next_in_chain(lines: [Line], after: Int) -> Found? {
+  // Java indents a suppressed exception and its own causes, which aren't part of the chain.
+  var is_linked = false, suppressed_indent: Int? = none
+  for at in after + 1..lines.size {
+    line = lines[at]
+    if suppressed_indent is some(indent) and line.indent >= indent { continue }
+    if line.text.starts_with("Suppressed: ") {
+      suppressed_indent = line.indent
+    } else if python_links.has(line.text) {
+      is_linked = true
+    } else if line.is_frame() {
+      return if is_linked { python_exception(lines, from: at) } else { none }
+    } else if line.text.strip_prefix("Caused by: ") is some(cause) {
+      return Found { at, message: message_at(lines[at..]) else tokens.split(cause) }
+    } else if message_at(lines[at..]) is some(message) and not is_warning(message) {
+      is_chained = is_linked or line.text.starts_with("[cause]: ")  // Node
+      return if is_chained { Found { at, message } } else { none }
+    }
+  }
+
+  none
+}
 
 fn is_warning(message: [Token]) -> Bool { starts_with(message, ["warning"]) }
 
@@ -91,9 +124,10 @@ fn is_underline(line: Str) -> Bool {
 
 // A traceback ends with its exception, whatever that's called. Anything before it that looks like
 // an error is a test's heading, or the program's own output.
-fn python_exception(lines: [Line]) -> List<Token>? {
-  frame = try lines.find_where(line => line.is_frame())
-  for line in lines[frame..] {
+fn python_exception(lines: [Line], from: Int) -> Found? {
+  frame = from + (try lines[from..].find_where(line => line.is_frame()))
+  for at in frame..lines.size {
+    line = lines[at]
     (path, detail) = line.text.cut_text(": ")
     class = path.cut_last('.').1 else path
     is_exception = line.indent < lines[frame].indent
@@ -102,17 +136,28 @@ fn python_exception(lines: [Line]) -> List<Token>? {
       and (initial is 'A'..='Z' or detail is not none)
     if is_exception {
       label: Token = if class.bytes.all(byte => byte.is_letter()) { :word(class) } else { :name }
-      return [label] + tokens.split(line.text[path.size..])
+      return Found { at, message: [label] + tokens.split(line.text[path.size..]) }
     }
   }
 
   none
 }
 
+const eclipse_headings: List<Text> = [
+  "Unresolved compilation problem:",
+  "Unresolved compilation problems:",
+]
+
 // Returns the message that the first of these lines has or announces.
 fn message_at(lines: [Line]) -> List<Token>? {
   line = try lines.first()
   next = lines.get(1)?.parts else []
+
+  // Eclipse
+  if eclipse_headings.any(heading => line.text.ends_with(heading)) and not next.is_empty() {
+    return next
+  }
+
   if from_label(line.parts) is some(message) {
     // GHC writes "error:" on a line of its own.
     is_heading = is_keyword(message[0]) and not message[1..].any(part => part is :word(_))

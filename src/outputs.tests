@@ -294,7 +294,7 @@ const runtimes: List<Runtime> = [
   // A student may leave out the frames.
   Runtime {
     alone: "MESSAGE",
-    links: ["{while_handling}\nMESSAGE"],
+    links: ["{while_handling}\nMESSAGE", "WARNING:root:no marks\n{while_handling}\nMESSAGE"],
     exceptions: ["KeyError: 'ann'", "ValueError: too many values", "KeyboardInterrupt"],
   },
   Runtime {
