@@ -114,3 +114,26 @@ test "a chain of Python's tracebacks goes by the last, and separate ones by the 
     "Ann Cy, Bo Dee",
   )
 }
+
+// ## A warning before a crash
+
+const warning = "a.c:4:7: warning: unused variable ‘n’ [-Wunused-variable]\n"
+
+test "C programs with the same warning go by how they crash" {
+  division = "Floating point exception (core dumped)"
+  expect_visits(
+    [
+      warning + division,
+      "{warning}a.out: a.c:5: main: Assertion `argc > 1' failed.\nAborted (core dumped)",
+      "{warning}free(): double free detected in tcache 2\nAborted (core dumped)",
+      division,
+      warning,
+    ],
+    "Ann Dee, Bo, Cy, Eve",
+  )
+}
+
+test "a warning doesn't hide an exception that C++ didn't catch" {
+  crash = "terminate called after throwing an instance of 'int'\nAborted (core dumped)"
+  expect_visits([warning + crash, crash, warning], "Ann Bo, Cy")
+}
