@@ -69,7 +69,23 @@ const linker_alone = Tool {
 
 const c_program = Tool {
   layouts: ["MESSAGE", "{gcc_warning}\nMESSAGE", "The total is 3\nMESSAGE"],
-  messages: [("Segmentation fault (core dumped)", "Segmentation fault (core dumped)")],
+  messages: [
+    ("Segmentation fault (core dumped)", "Segmentation fault (core dumped)"),
+    ("Floating point exception (core dumped)", "Floating point exception (core dumped)"),
+    (
+      "a.out: sum.c:5: main: Assertion `argc > 1' failed.\nAborted (core dumped)",
+      "main: Assertion _ failed. Aborted (core dumped)",
+    ),
+    (
+      "free(): double free detected in tcache 2\nAborted (core dumped)",
+      "double free detected in tcache _ Aborted (core dumped)",
+    ),
+    ("double free or corruption (top)\nAborted", "double free or corruption (top) Aborted"),
+    (
+      "terminate called after throwing an instance of 'int'",
+      "terminate called after throwing an instance of _",
+    ),
+  ],
 }
 
 const cpp_program = Tool {
@@ -338,6 +354,53 @@ test "the last exception of the first chain has the problem that it has alone" (
 expect gist.of("RuntimeException\nCaused by: Overdrawn: too low").text == "Overdrawn: too low"
 expect gist.of("KeyError: 'ann'\n{while_handling}\nTraceback").text == "KeyError: _"
 expect gist.of("{unresolved} problem:").text == "Error: Unresolved compilation problem:"
+
+// ## Warnings
+
+const warnings: List<Text> = [
+  gcc_warning,
+  "sum.c:4:7: warning: unused variable 'n' [-Wunused-variable]",
+  """
+    sum.c:6:30: warning: format ‘%d’ expects argument of type ‘int’ [-Wformat=]
+        6 |  printf("Error: %d marks, Aborted", 1.5);
+          |                 ~^                  ~~~
+          |                  |                  |
+          |                  int                double
+    """,
+  """
+    sum.c:10:29: warning: pointer ‘p’ used after ‘free’ [-Wuse-after-free]
+    sum.c:10:21: note: call to ‘free’ here
+    """,
+  "Sum.java:3: warning: [divzero] division by zero\n    log(\"Error: \" + 1 / 0);\n          ^",
+  "warning: unused import: `std::num::ParseIntError`\n  |\n1 | use std::num::ParseIntError;\n  |",
+  "Sum.hs:2:1: warning: [-Wtabs]\n    Tab character found here.\n  |\n2 | main = total\n  | ^^^^",
+]
+
+// Only the shell's line shows that most of these are crashes.
+const other_crashes: List<Text> = [
+  "Aborted",
+  "Bus error (core dumped)",
+  "The total is 3\nfree(): invalid pointer\nAborted (core dumped)",
+  "*** stack smashing detected ***: terminated\nbash: 2601 Aborted    ./a.out",
+  "./run.sh: line 3:  2593 Floating point exception(core dumped) ./a.out",
+  "zsh: floating point exception  ./a.out",
+  "Assertion failed: (argc > 1), function main, file sum.c, line 5.\nAbort trap: 6",
+  "terminate called without an active exception",
+]
+
+type Picks = List<u8> where it.size <= 4
+
+test "an error or a crash after any warnings has the problem that it has alone" (picks: Picks) {
+  before = picks.map(pick => warnings[Int(pick) % warnings.size] + "\n").join("")
+  for output in all_outputs() + other_crashes {
+    expect Problem("3", before + output) == Problem("3", output)
+  }
+}
+
+test "a warning counts if no error or crash follows it" {
+  warning = warnings[each(0..warnings.size)]
+  expect gist.of(warning + each("", "\nThe total is 3")).text.starts_with("warning:")
+}
 
 // ## Stripping names
 
