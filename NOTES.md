@@ -20,12 +20,14 @@
 14. Adding someone never changes whom a visit is for, when it started, or whether it's out of turn.
 15. A refused request changes nothing.
 16. Spaces or tabs at the start of my text never change who I'm grouped with.
+17. Within README.md's limits, a compiler's warning never hides the known error or crash that follows it.
 
 ## Other rules
 - A terminal code is left out of the exercise as well as the error when problems are compared. The ticket keeps both as they were sent, and their limits count the codes. So an error that has nothing else is accepted, and matches nothing.
 - A ticket keeps the problem that it was saved with, even if a later version would strip its error differently.
 - Only the first error in a text is compared, or the first warning if it has no error. A Python traceback's exception goes ahead of anything that's printed before it. An error is known by a label such as `error:` or `TypeError:`, or by the usual layouts of Python, Go, Rust, C, C++ and the linker. Any other text is compared whole. In each case, just its first 100 words and marks count.
-- If that error begins a chain of exceptions, the last one printed counts. They're chained by Java's `Caused by:`, Node's `[cause]:` or the sentence that Python puts between tracebacks, and any other error ends the chain. Java's `Suppressed:` exceptions and their causes aren't part of it.
+- C's and C++'s known crashes are a segmentation fault, a floating point exception, a failed assertion, a double free and `terminate called`. After a warning, any other crash that the shell reports, with `Aborted` or `core dumped`, is compared without the compiler's output.
+- If the first error begins a chain of exceptions, the last one printed counts. They're chained by Java's `Caused by:`, Node's `[cause]:` or the sentence that Python puts between tracebacks, and any other error ends the chain. Java's `Suppressed:` exceptions and their causes aren't part of it.
 - Under Eclipse's `Unresolved compilation problem:` or `problems:`, the error is the first line below.
 - A line that ends in `error:`, in any case, only counts if the rest of the text has no known error, and is then read with the line below it. Unless it has a location first, as GHC's does, it also gives way to a warning or a GHC error below it.
 - A line that's underlined, or indented by more than one space, may be source code, so an error on another line goes ahead of it. The first line's indent is ignored.

@@ -6,13 +6,21 @@ import ./tokens { is_word, starts_with, Token }
 // warning is taken whole.
 pub fn find(error_text: Str) -> List<Token> {
   lines = lines_of(error_text)
-  known_error(lines) else first_message(without_introductions(lines)) else whole(lines)
+  if known_error(lines) is some(message) { return message }
+  message = first_message(without_introductions(lines)) else return whole(lines)
+  if is_warning(message) { unknown_crash(lines) else message } else { message }
 }
 
 // A line that ends in "error:" may only announce one, so it's left out.
 fn known_error(lines: [Line]) -> List<Token>? {
   message = try first_message(lines.filter(line => not line.ends_in_error()))
   if is_warning(message) { none } else { message }
+}
+
+// If the shell reports a crash below a compiler's output, returns all that's below that output.
+fn unknown_crash(lines: [Line]) -> List<Token>? {
+  below = lines[(try lines.find_last_where(line => line.is_from_compiler())) + 1..]
+  if below.any(line => line.reports_crash()) { whole(below) } else { none }
 }
 
 // Drops a line such as "I get this error:" if a compiler's message follows it.
@@ -35,15 +43,21 @@ fn first_message(pasted: [Line]) -> List<Token>? {
 // `at` is the position of the message's line.
 data Found { at: Int, message: List<Token> }
 
-// The lowest rank is the best. Echoed source code can look like a message, but it's either
-// underlined or indented further, and by more than a stray space.
 fn best_ranked(lines: [Line]) -> Found? {
   var found = List<Found>()
   for at in 0..lines.size {
     if message_at(lines[at..]) is some(message) { found.push(Found { at, message }) }
   }
 
-  found.min_by(one => (lines[one.at].is_echo, is_warning(one.message), lines[one.at].indent / 2))
+  found.min_by(one => rank(lines[one.at], one.message))
+}
+
+// The lowest rank is the best. Echoed source code can look like a message, but it's underlined, or
+// indented by more than a stray space. A student may underline their error too, so only a line
+// that's both gives way to a warning.
+fn rank(line: Line, message: [Token]) -> (Bool, Bool, Bool, Int) {
+  depth = line.indent / 2
+  (line.is_echo and depth > 0, is_warning(message), line.is_echo, depth)
 }
 
 const python_links: List<Text> = [
@@ -90,6 +104,21 @@ fn Line.ends_in_error(self) -> Bool {
 fn Line.is_introduction(self) -> Bool { @ends_in_error() and not @text.ends_with(": error:") }
 
 fn Line.is_frame(self) -> Bool { @text.starts_with(`File "`) }
+
+// Whether this is a warning, a note, or the source code that's shown with one.
+fn Line.is_from_compiler(self) -> Bool {
+  has_gutter = @parts is [:mark('|'), ..] | [:name, :mark('|'), ..]
+  (from_label(@parts) is some(message) and is_warning(message))
+    or @text.contains("note: ")
+    or has_gutter
+    or @is_echo
+    or is_underline(@text)
+}
+
+// Whether this is a shell's line such as "Aborted (core dumped)".
+fn Line.reports_crash(self) -> Bool {
+  @text.contains("core dumped") or @parts.any(part => is_word(part, ["aborted", "abort"]))
+}
 
 fn lines_of(error_text: Str) -> List<Line> {
   all = error_text.lines()
@@ -171,7 +200,7 @@ fn message_at(lines: [Line]) -> List<Token>? {
   // Rust
   if line.text.contains(" panicked at ") and line.text.ends_with(":") { return next }
 
-  from_known_phrase(line.parts) else after_known_prefix(line.text)
+  from_phrase(line.parts, unlabeled_errors) else after_known_prefix(line.text) else crash_at(lines)
 }
 
 fn from_label(parts: [Token]) -> List<Token>? {
@@ -199,14 +228,39 @@ pub fn is_label(parts: [Token]) -> Bool {
 fn is_keyword(part: Token) -> Bool { is_word(part, ["error", "warning"]) }
 
 // The linker and the shell give these errors no label.
-fn from_known_phrase(parts: [Token]) -> List<Token>? {
+const unlabeled_errors: List<List<Str>> = [
+  ["undefined", "reference"],
+  ["multiple", "definition"],
+  ["segmentation", "fault"],
+]
+
+const crashes: List<List<Str>> = [
+  ["floating", "point", "exception"],
+  ["double", "free", "detected"],
+  ["double", "free", "or", "corruption"],
+  ["terminate", "called"],
+]
+
+// Returns a C or C++ program's crash, with the shell's report of it if that's next.
+fn crash_at(lines: [Line]) -> List<Token>? {
+  line = try lines.first()
+  is_assertion = line.text.contains("Assertion ") and line.text.contains("' failed")
+  crash = if is_assertion {
+    without_location(line.parts)
+  } else {
+    try from_phrase(line.parts, crashes)
+  }
+
+  next = lines.get(1) else return crash
+
+  // This says more than the "terminate called" above it.
+  if next.text.starts_with("what(): ") { return none }
+  if next.reports_crash() { crash + without_location(next.parts) } else { crash }
+}
+
+fn from_phrase(parts: [Token], phrases: [List<Str>]) -> List<Token>? {
   for at in 0..parts.size {
-    rest = parts[at..]
-    if starts_with(rest, ["undefined", "reference"])
-        or starts_with(rest, ["multiple", "definition"])
-        or starts_with(rest, ["segmentation", "fault"]) {
-      return copy rest
-    }
+    if phrases.any(phrase => starts_with(parts[at..], phrase)) { return copy parts[at..] }
   }
 
   none

@@ -372,6 +372,7 @@ const warnings: List<Text> = [
     sum.c:10:21: note: call to ‘free’ here
     """,
   "Sum.java:3: warning: [divzero] division by zero\n    log(\"Error: \" + 1 / 0);\n          ^",
+  "Sum.java:5: warning: [fallthrough] possible fall-through into case\n    case ERROR:\n    ^",
   "warning: unused import: `std::num::ParseIntError`\n  |\n1 | use std::num::ParseIntError;\n  |",
   "Sum.hs:2:1: warning: [-Wtabs]\n    Tab character found here.\n  |\n2 | main = total\n  | ^^^^",
 ]
@@ -396,6 +397,8 @@ test "an error or a crash after any warnings has the problem that it has alone" 
     expect Problem("3", before + output) == Problem("3", output)
   }
 }
+
+expect gist.of("{gcc_warning}\nKeyError: 'ann'\n^^^^^^^^").text == "KeyError: _"
 
 test "a warning counts if no error or crash follows it" {
   warning = warnings[each(0..warnings.size)]
