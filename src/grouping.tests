@@ -137,3 +137,26 @@ test "a warning doesn't hide an exception that C++ didn't catch" {
   crash = "terminate called after throwing an instance of 'int'\nAborted (core dumped)"
   expect_visits([warning + crash, crash, warning], "Ann Bo, Cy")
 }
+
+// ## An error in quotes
+
+const index_error = "IndexError: list index out of range"
+
+test "errors that are quoted in a sentence go by what's quoted" {
+  expect_visits(
+    ["It says \"{index_error}\"", "It says \"{zero_error}\"", index_error],
+    "Ann Cy, Bo",
+  )
+}
+
+test "an error in quotes or backticks matches the same one without" {
+  expect_visits(
+    ["\"{name_error}\"", "`{name_error}`", "```{name_error}```", name_error],
+    "Ann Bo Cy Dee",
+  )
+}
+
+test "an error that quotes another goes by itself" {
+  not_float = "ValueError: could not convert string to float:"
+  expect_visits(["{not_float} \"{index_error}\"", "{not_float} 'abc'", index_error], "Ann Bo, Cy")
+}
