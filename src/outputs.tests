@@ -405,6 +405,53 @@ test "a warning counts if no error or crash follows it" {
   expect gist.of(warning + each("", "\nThe total is 3")).text.starts_with("warning:")
 }
 
+// ## Quotes
+
+const quotings: List<Text> = [
+  "\"OUTPUT\"",
+  "“OUTPUT”",
+  "`OUTPUT`",
+  "```OUTPUT```",
+  "```text\nOUTPUT\n```",
+  "\" OUTPUT \"",
+  "I ran \"make\" and it says \"OUTPUT\"\nWhat's \"make\"?",
+  "I get this error:\n`OUTPUT`",
+  "{gcc_warning}\nand then \"OUTPUT\"",
+  "```\nIt says \"OUTPUT\"\n```",
+]
+
+// Returns the outputs that have a known error, and some errors that have quotes of their own.
+fn known_errors() -> List<Text> {
+  quoting_errors: List<Text> = [
+    "./sum.go:2:8: \"os\" imported and not used",
+    "./sum.go:2:23: undefined: total",
+    "error[E0425]: cannot find value `total` in this scope",
+    "error[E0382]: use of moved value: `total`",
+    "Exception in thread \"main\" java.lang.NumberFormatException: For input string: \"\"",
+    "ValueError: could not convert string to float: \"KeyError: 1\"",
+  ]
+  all_outputs().filter(output => not output.contains(".hs:")) + quoting_errors
+}
+
+test "an output in quotes or backticks has the problem that it has without them" {
+  quoting = quotings[each(0..quotings.size)]
+  for output in known_errors() {
+    expect Problem("3", quoting.replace("OUTPUT", output)) == Problem("3", output)
+  }
+}
+
+test "an error in quotes never goes ahead of one outside them" {
+  quoted = each("It says \"EOFError: no line\"", "`EOFError: no line`")
+  for output in known_errors() {
+    expect Problem("3", "{quoted}\n{output}") == Problem("3", output)
+    expect Problem("3", "{output}\n{quoted}") == Problem("3", output)
+  }
+}
+
+expect gist.of("It says \"KeyError: 1\" or \"EOFError\", I think").text == "KeyError: _"
+expect gist.of("It prints \"no marks\"").text == "It prints _"
+expect gist.of("It says 'IndexError: list index out of range'").text == "It says _"
+
 // ## Stripping names
 
 // NAME and OTHER are a student's variables or functions, and TYPE is their class.
