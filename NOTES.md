@@ -30,8 +30,9 @@
 - If the first error begins a chain of exceptions, the last one printed counts. They're chained by Java's `Caused by:`, Node's `[cause]:` or the sentence that Python puts between tracebacks, and any other error ends the chain. Java's `Suppressed:` exceptions and their causes aren't part of it.
 - Under Eclipse's `Unresolved compilation problem:` or `problems:`, the error is the first line below.
 - A line that ends in `error:`, in any case, only counts if the rest of the text has no known error, and is then read with the line below it. Unless it has a location first, as GHC's does, it also gives way to a warning or a GHC error below it.
-- A line that's underlined, or indented by more than one space, may be source code, so an error on another line goes ahead of it. The first line's indent is ignored.
-- Quoted text, numbers, paths and words that look like code are stripped. Quoted punctuation such as `';'` is kept, unless it's the code that follows GCC's "expected … before". A plain name without quotes is only recognized in the usual phrases of Java, JavaScript and Go, which src/gist.stet lists. One in a student's own sentence stays.
+- A line that's underlined, or indented by more than one space, may be source code, so an error on another line goes ahead of it. If it's both, a warning does too. The first line's indent is ignored.
+- If a text has no known error outside double quotes or backticks, one inside them counts, ahead of a warning or a line that ends in `error:`. The quotes may be curly, span lines, or be inside one other pair. What a warning or its source code quotes doesn't count.
+- Other quoted text, numbers, paths and words that look like code are stripped. Quoted punctuation such as `';'` is kept, unless it's the code that follows GCC's "expected … before". A plain name without quotes is only recognized in the usual phrases of Java, JavaScript and Go, which src/gist.stet lists. One in a student's own sentence stays.
 - If GCC's "expected … before" lists several choices, with `';'` among them and not `')'`, it counts as `expected ';'`.
 - An exception class that a student wrote is kept if it's just letters, so students who call theirs different things may not be grouped.
 - Two problems match if they're in the same exercise, and at least 70% of their remaining words are shared. An error with no words left matches nothing. Case is ignored, in the exercise too.

@@ -1,12 +1,13 @@
 // Finds the message among all that a student pasted. What's printed around it is much the same for
 // every mistake, so comparing that would group students who have nothing in common.
+import ./quotes
 import ./tokens { is_word, starts_with, Token }
 
 // Returns the first error, since later ones tend to follow from it. A text that has no error or
 // warning is taken whole.
 pub fn find(error_text: Str) -> List<Token> {
   lines = lines_of(error_text)
-  if known_error(lines) is some(message) { return message }
+  if (quoted_error(error_text, lines) else known_error(lines)) is some(message) { return message }
   message = first_message(without_introductions(lines)) else return whole(lines)
   if is_warning(message) { unknown_crash(lines) else message } else { message }
 }
@@ -15,6 +16,23 @@ pub fn find(error_text: Str) -> List<Token> {
 fn known_error(lines: [Line]) -> List<Token>? {
   message = try first_message(lines.filter(line => not line.ends_in_error()))
   if is_warning(message) { none } else { message }
+}
+
+// Returns the error that's in quotes, if there's none outside them. Those quotes may be inside
+// others, as when a student puts all that they wrote in backticks.
+fn quoted_error(text: Str, lines: [Line], is_nested: Bool = false) -> List<Token>? {
+  parts = quotes.split(text)
+  if parts.quotations.is_empty() or known_error(lines_of(parts.outside)) is not none { return none }
+
+  // What a warning quotes is the student's code, such as printf("Error: no marks").
+  from_compiler = Set.of(lines.filter(line => line.is_from_compiler()).map(line => line.number))
+  inside = parts.quotations
+    .filter(one => not (one.line is some(number) and from_compiler.has(number)))
+    .map(one => one.inside[..])
+    .join("\n")
+  quoted = lines_of(inside)
+  nested = if is_nested { none } else { quoted_error(inside, quoted, is_nested: true) }
+  nested else known_error(quoted)
 }
 
 // If the shell reports a crash below a compiler's output, returns all that's below that output.
@@ -94,7 +112,7 @@ fn is_warning(message: [Token]) -> Bool { starts_with(message, ["warning"]) }
 fn whole(lines: [Line]) -> List<Token> { lines.flat_map(line => without_location(line.parts)) }
 
 // `text` is trimmed, and isn't empty. A tab adds 2 to `indent`.
-data Line { text: Str, parts: List<Token>, indent: Int, is_echo: Bool }
+data Line { number: Int, text: Str, parts: List<Token>, indent: Int, is_echo: Bool }
 
 fn Line.ends_in_error(self) -> Bool {
   @parts is [.., last_word, :mark(':')] and is_word(last_word, ["error"])
@@ -127,6 +145,7 @@ fn lines_of(error_text: Str) -> List<Line> {
     if line.is_blank() { continue }
     space = line[..line.size - line.trim_start().size]
     lines.push(Line {
+      number: at,
       text: line.trim(),
       parts: tokens.split(line),
       indent: space.size + space.count("\t"),
