@@ -85,6 +85,22 @@ test "only an instructor appoints an assistant, who doesn't become an instructor
   })
 }
 
+test "someone whose name has an @ is appointed and dismissed" {
+  with_lab(() => {
+    (ida, tom) = (instructor(), sign_up("tom@uni.example"))
+    expect tom.get("/queue").status() == 403
+    expect ida.put("/assistants/tom@uni.example", "").status() == 204
+    expect tom.get("/queue").status() == 200
+
+    kill()
+    start([])
+    expect tom.get("/queue").status() == 200
+    expect ida.delete("/assistants/TOM%40uni.example").status() == 204
+    expect tom.get("/queue").status() == 403
+    expect ida.put("/assistants/nobody@uni.example", "").status() == 404
+  })
+}
+
 fn role_of(name: Str) -> Int {
   anonymous().post("/login", "name={name}&password={name}+password", :form).int_at("role")
 }
