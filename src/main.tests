@@ -101,6 +101,30 @@ test "someone whose name has an @ is appointed and dismissed" {
   })
 }
 
+// These mean something in an address or a path.
+const name_parts: List<Text> = [
+  "a", "É", "@", "b@c.de", ".", "/", "\\", "%2F", "+", " ", "?", "#", ";", ":",
+]
+
+type NamePicks = List<u8> where 1 <= it.size <= 5
+
+test "anyone who can log in can be appointed and dismissed under that name" (picks: NamePicks) {
+  drawn = picks.map(pick => name_parts[Int(pick) % name_parts.size][..]).join("")
+  with_lab(() => {
+    ida = instructor()
+    for name in [copy drawn, "x{drawn}x", "x{drawn}@uni.example"] {
+      _ = enter("/join", name)
+      login = enter("/login", name)
+      route = "/assistants/{name.percent_encode()}"
+      if login.status() != 200 { continue }
+
+      member = anonymous().with_login(login)
+      expect ida.put(route, "").status() == 204 and member.get("/queue").status() == 200
+      expect ida.delete(route).status() == 204 and member.get("/queue").status() == 403
+    }
+  })
+}
+
 fn role_of(name: Str) -> Int {
   anonymous().post("/login", "name={name}&password={name}+password", :form).int_at("role")
 }
