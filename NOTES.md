@@ -21,6 +21,7 @@
 15. A refused request changes nothing.
 16. Spaces or tabs at the start of my text never change who I'm grouped with.
 17. Within README.md's limits, a compiler's warning never hides the known error or crash that follows it.
+18. Any student who can log in can be made an assistant, and dismissed, under that name.
 
 ## Other rules
 - A terminal code is left out of the exercise as well as the error when problems are compared. The ticket keeps both as they were sent, and their limits count the codes. So an error that has nothing else is accepted, and matches nothing.

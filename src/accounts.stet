@@ -42,7 +42,8 @@ fn dismiss(caller: Instructor, request: Request, name: Str) -> Response {
 // `as_staff` refuses to change an instructor's role, so the server can't be left without one.
 fn set_role(caller: Instructor, request: Request, name: Str, role: Int) -> Response {
   database.write(request, caller, (_, tx) => {
-    member = error.found(tx.members.by_name(name))
+    // A name with an @ is only a name here, but `by_name` would take it for an unconfirmed address.
+    member = error.found(tx.members.any_by_name(name))
     members.set_role(edit tx, member.id, role, members.as_staff(caller), database)
     http.empty(204)
   })
