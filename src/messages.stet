@@ -3,11 +3,11 @@
 import ./quotes
 import ./tokens { is_word, starts_with, Token }
 
-// Returns the first error, since later ones tend to follow from it. A text that has no error or
-// warning is taken whole.
+// Returns the first error, since later ones tend to follow from it. Failing that, it's a line that
+// ends in "error:", then the first warning unless a crash follows it, and then the whole text.
 pub fn find(error_text: Str) -> List<Token> {
   lines = lines_of(error_text)
-  if (quoted_error(error_text, lines) else known_error(lines)) is some(message) { return message }
+  if (quoted_error(error_text) else known_error(lines)) is some(message) { return message }
   message = first_message(without_introductions(lines)) else return whole(lines)
   if is_warning(message) { unknown_crash(lines) else message } else { message }
 }
@@ -20,19 +20,27 @@ fn known_error(lines: [Line]) -> List<Token>? {
 
 // Returns the error that's in quotes, if there's none outside them. Those quotes may be inside
 // others, as when a student puts all that they wrote in backticks.
-fn quoted_error(text: Str, lines: [Line], is_nested: Bool = false) -> List<Token>? {
+fn quoted_error(error_text: Str) -> List<Token>? {
+  outer = try quoted_text(error_text)
+  if quoted_text(outer) is some(inner) and known_error(lines_of(inner)) is some(message) {
+    return message
+  }
+
+  known_error(lines_of(outer))
+}
+
+// Returns the quotations, each on a line of its own, unless there's an error outside them.
+fn quoted_text(text: Str) -> Text? {
   parts = quotes.split(text)
   if parts.quotations.is_empty() or known_error(lines_of(parts.outside)) is not none { return none }
 
   // What a warning quotes is the student's code, such as printf("Error: no marks").
-  from_compiler = Set.of(lines.filter(line => line.is_from_compiler()).map(line => line.number))
-  inside = parts.quotations
+  from_compiler =
+    Set.of(lines_of(text).filter(line => line.is_from_compiler()).map(line => line.number))
+  parts.quotations
     .filter(one => not (one.line is some(number) and from_compiler.has(number)))
     .map(one => one.inside[..])
     .join("\n")
-  quoted = lines_of(inside)
-  nested = if is_nested { none } else { quoted_error(inside, quoted, is_nested: true) }
-  nested else known_error(quoted)
 }
 
 // If the shell reports a crash below a compiler's output, returns all that's below that output.
@@ -111,7 +119,9 @@ fn is_warning(message: [Token]) -> Bool { starts_with(message, ["warning"]) }
 
 fn whole(lines: [Line]) -> List<Token> { lines.flat_map(line => without_location(line.parts)) }
 
-// `text` is trimmed, and isn't empty. A tab adds 2 to `indent`.
+// ## Lines
+
+// `number` counts blank lines too. `text` is trimmed, and isn't empty. A tab adds 2 to `indent`.
 data Line { number: Int, text: Str, parts: List<Token>, indent: Int, is_echo: Bool }
 
 fn Line.ends_in_error(self) -> Bool {
@@ -169,6 +179,8 @@ fn with_first_line_aligned(pasted: [Line]) -> List<Line> {
 fn is_underline(line: Str) -> Bool {
   line.has('^') and line.bytes.all(byte => byte is '^' | '~' | ' ' | '\t')
 }
+
+// ## What each tool prints
 
 // A traceback ends with its exception, whatever that's called. Anything before it that looks like
 // an error is a test's heading, or the program's own output.
