@@ -47,9 +47,14 @@ fn signed_in(name: Str, is_new: Bool) -> web.Client {
   api
 }
 
+// Students paste it plain, at the end of a long chain, or in quotes inside backticks.
 fn long_traceback(student: Int) -> Text {
-  frames = "  File \"s{student}.py\", line {student}, in walk\n    walk(n)\n".repeat(300)
-  "{frames}RecursionError: maximum recursion depth exceeded".last_bytes(longest_error)
+  frame = "  File \"s{student}.py\", line {student}, in walk\n    walk(n)\n"
+  link = "KeyError: 1\nDuring handling of the above exception, another exception occurred:\n"
+  above = (if student % 3 == 1 { link + frame } else { frame }).repeat(300)
+  traceback = "{above}RecursionError: maximum recursion depth exceeded"
+  if student % 3 != 2 { return traceback.last_bytes(longest_error) }
+  "`\"{traceback.last_bytes(longest_error - 4)}\"`"
 }
 
 fn name_of(student: Int) -> Text { "student{student}".pad_end(longest_name, 'x') }
