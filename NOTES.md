@@ -1,7 +1,7 @@
 # Notes
 
 ## Open questions
-- The ticket for `POST /visits/:id/add` doesn't mention private help, and SPEC.md says that a student who asks for it is never grouped. So such a student can't be added, and nobody can be added to their visit. Should they be able to agree to it? For now they have to withdraw and ask again.
+None.
 
 ## Rules that must always hold
 1. If I ask for private help, I either get a private ticket or am told that my request was refused. With one, I'm never put in a group, and nobody is added to my visit.
@@ -39,7 +39,7 @@
 - Two problems match if they're in the same exercise, and at least 70% of their remaining words are shared. An error with no words left matches nothing. Case is ignored, in the exercise too.
 - A group has up to six members. The student whom the visit is for is listed first, and the rest of its original members follow in the usual order. They each match that student, and needn't match each other. Those who are added come last, in the order of adding.
 - Whoever may finish a visit may add the student who's waiting at a seat. Their problem and exercise needn't match, and their ticket keeps its line of the report. Adding isn't a new visit, and doesn't affect whether the next one may go out of turn.
-- Seats are compared without case, spaces at either end, or how an accent was typed. If several students are waiting at one, it's the first in the usual order. If that student asked for private help, the request is refused, and doesn't pass to the next.
+- Seats are compared without case, spaces at either end, or how an accent was typed. If several students are waiting at one, it's the first in the usual order. If that student asked for private help, the request is refused, and doesn't pass to the next. They can't agree to share a visit, except by withdrawing and asking again.
 - Adding takes only `seat`, in the body. Its 409s come in this order: `visit_finished`, `visit_full`, `nobody_waiting`, and then `private_visit` if the visit's student asked for private help, or `private_ticket` if the one at the seat did.
 - Only the open lab's visits can be finished or added to. An earlier lab's is 404, and with no lab open, either request is 409 `no_open_lab`.
 - A *stretch* is one unbroken time in the queue. It begins when a ticket is made or its student says that they're still stuck, and ends when their visit starts, they're added to one, they withdraw or the lab closes. A waiting student is *overdue* once their present stretch has lasted at least the lab's wait limit.

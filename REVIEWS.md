@@ -1,5 +1,7 @@
 # Reviews
 
+The owner has settled every question below, and the bugs are fixed, except that source which rustc quotes may still be taken for the error. That's now one of README.md's limits.
+
 ## 2027-01-07, at c07ae6a
 Everything here was seen on the built server.
 

@@ -1,5 +1,6 @@
 // What real tools print for a beginner's mistakes, shortened. The layouts are those of CPython
-// 3.11, GCC 12, OpenJDK 17, Node 22, Go 1.26 and rustc. GHC's hasn't been checked against a run.
+// 3.11, GCC 12, OpenJDK 17, Node 22, Go 1.26 and rustc. Eclipse's and GHC's haven't been checked
+// against a run.
 import ./gist
 import ./problem { Problem }
 
