@@ -2,7 +2,7 @@
 // between students who made the same mistake.
 import unicode
 import ./messages
-import ./tokens { is_word, starts_with, Token }
+import ./tokens { is_word, Phrase, starts_with, Token }
 
 // A message is much shorter than this. It bounds the work of comparing two pasted pages.
 const most_tokens = 100
@@ -22,10 +22,12 @@ pub fn of(error_text: Str) -> Gist {
   Gist { text: write(stripped), words }
 }
 
+const did_you_mean: Phrase = tokens.split("did you mean")
+
 // A compiler only adds "Did you mean …" for some students.
 fn without_suggestion(message: [Token]) -> List<Token> {
   for at in 1..message.size {
-    if starts_with(message[at..], ["did", "you", "mean"]) and message[at - 1] is :mark(_) {
+    if starts_with(message[at..], did_you_mean) and message[at - 1] is :mark(_) {
       return copy message[..at - 1]
     }
   }
@@ -33,12 +35,12 @@ fn without_suggestion(message: [Token]) -> List<Token> {
   copy message
 }
 
-const gcc_expected: List<Token> = tokens.split("error: expected")
+const gcc_expected: Phrase = tokens.split("error: expected")
 
 // In GCC's "error: expected ',' or ';' before '}' token", the mistake is the ';'. The other choices
 // depend on the kind of statement, and what follows "before" is the student's next piece of code.
 fn just_missing_part(message: [Token]) -> List<Token> {
-  if not begins_as(message, gcc_expected) { return copy message }
+  if not starts_with(message, gcc_expected) { return copy message }
   before = message.find_where(part => is_word(part, ["before"])) else return copy message
   choices = message[gcc_expected.size..before]
 
@@ -49,8 +51,7 @@ fn just_missing_part(message: [Token]) -> List<Token> {
 }
 
 // Java, JavaScript and Go don't quote names, so a plain one is known only by the words around it.
-// Each `_` here is a name.
-const phrases_with_names: List<List<Token>> = [
+const phrases_with_names: List<Phrase> = [
   // Java
   "variable _",
   "method _",
@@ -87,7 +88,7 @@ fn without_bare_names(message: [Token]) -> List<Token> {
   var stripped: List<Token> = copy message
   for start in 0..message.size {
     for phrase in phrases_with_names {
-      if not begins_as(message[start..], phrase) { continue }
+      if not starts_with(message[start..], phrase) { continue }
       for at, part in phrase {
         if part is :name { stripped[start + at] = :name }
       }
@@ -100,21 +101,6 @@ fn without_bare_names(message: [Token]) -> List<Token> {
   }
 
   stripped
-}
-
-fn begins_as(parts: [Token], phrase: [Token]) -> Bool {
-  if parts.size < phrase.size { return false }
-  for at, wanted in phrase {
-    fits = match wanted {
-      :name => parts[at] is not :mark(_)
-      :word(word) => is_word(parts[at], [word])
-      :mark(_) => parts[at] == wanted
-    }
-
-    if not fits { return false }
-  }
-
-  true
 }
 
 // Puts a space before each word and name, unless it follows an opening bracket.

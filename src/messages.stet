@@ -1,7 +1,7 @@
 // Finds the message among all that a student pasted. What's printed around it is much the same for
 // every mistake, so comparing that would group students who have nothing in common.
 import ./quotes
-import ./tokens { is_word, starts_with, Token }
+import ./tokens { from_phrase, is_word, Phrase, Token }
 
 // Returns the first error, since later ones tend to follow from it. Failing that, it's a line that
 // ends in "error:", then the first warning unless a crash follows it, and then the whole text.
@@ -115,7 +115,7 @@ fn next_in_chain(lines: [Line], after: Int) -> Found? {
   none
 }
 
-fn is_warning(message: [Token]) -> Bool { starts_with(message, ["warning"]) }
+fn is_warning(message: [Token]) -> Bool { message is [label, ..] and is_word(label, ["warning"]) }
 
 fn whole(lines: [Line]) -> List<Token> { lines.flat_map(line => without_location(line.parts)) }
 
@@ -259,18 +259,18 @@ pub fn is_label(parts: [Token]) -> Bool {
 fn is_keyword(part: Token) -> Bool { is_word(part, ["error", "warning"]) }
 
 // The linker and the shell give these errors no label.
-const unlabeled_errors: List<List<Str>> = [
-  ["undefined", "reference"],
-  ["multiple", "definition"],
-  ["segmentation", "fault"],
-]
+const unlabeled_errors: List<Phrase> = [
+  "undefined reference",
+  "multiple definition",
+  "segmentation fault",
+].map(phrase => tokens.split(phrase))
 
-const crashes: List<List<Str>> = [
-  ["floating", "point", "exception"],
-  ["double", "free", "detected"],
-  ["double", "free", "or", "corruption"],
-  ["terminate", "called"],
-]
+const crashes: List<Phrase> = [
+  "floating point exception",
+  "double free detected",
+  "double free or corruption",
+  "terminate called",
+].map(phrase => tokens.split(phrase))
 
 // Returns a C or C++ program's crash, with the shell's report of it if that's next.
 fn crash_at(lines: [Line]) -> List<Token>? {
@@ -287,14 +287,6 @@ fn crash_at(lines: [Line]) -> List<Token>? {
   // This says more than the "terminate called" above it.
   if next.text.starts_with("what(): ") { return none }
   if next.reports_crash() { crash + without_location(next.parts) } else { crash }
-}
-
-fn from_phrase(parts: [Token], phrases: [List<Str>]) -> List<Token>? {
-  for at in 0..parts.size {
-    if phrases.any(phrase => starts_with(parts[at..], phrase)) { return copy parts[at..] }
-  }
-
-  none
 }
 
 // In place of a label, Go writes "./main.go:5:2: " or "panic: ", C++ "what(): ", and the linker its

@@ -37,13 +37,31 @@ pub fn is_word(token: Token, choices: [Str]) -> Bool {
   token is :word(word) and choices.any(choice => word.equals_no_case_ascii(choice))
 }
 
-pub fn starts_with(parts: [Token], phrase: [Str]) -> Bool {
+// Tokens to look for, made by `split`. A word fits in any case, and `_` fits any word or name.
+pub type Phrase = List<Token>
+
+pub fn starts_with(parts: [Token], phrase: Phrase) -> Bool {
   if parts.size < phrase.size { return false }
-  for at, word in phrase {
-    if not is_word(parts[at], [word]) { return false }
+  for at, wanted in phrase {
+    fits = match wanted {
+      :name => parts[at] is not :mark(_)
+      :word(word) => is_word(parts[at], [word])
+      :mark(_) => parts[at] == wanted
+    }
+
+    if not fits { return false }
   }
 
   true
+}
+
+// Returns the tokens from where the first of these phrases appears.
+pub fn from_phrase(parts: [Token], phrases: [Phrase]) -> List<Token>? {
+  for at in 0..parts.size {
+    if phrases.any(phrase => starts_with(parts[at..], phrase)) { return copy parts[at..] }
+  }
+
+  none
 }
 
 fn is_word_char(char: Char) -> Bool { unicode.is_letter(char) or char.is_digit() or char == '_' }

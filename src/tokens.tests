@@ -21,3 +21,9 @@ test "what's quoted is a name" {
 expect split("a".repeat(41)) == [:name]
 
 test "any line can be split" (line: Text) { expect split(line).size <= line.char_count() }
+
+test "a phrase fits in any case, and its _ fits a word or a name but no mark" {
+  phrase = split("cannot use _ (")
+  expect starts_with(split(each("Cannot USE total (int)", "cannot use x1 (")), phrase)
+  expect not starts_with(split(each("cannot use * (", "cannot use x1 [", "cannot use x1")), phrase)
+}
