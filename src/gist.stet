@@ -1,6 +1,7 @@
 // Reduces an error text to its gist: the message, without the names and line numbers that differ
 // between students who made the same mistake.
 import unicode
+import ./layouts
 import ./messages
 import ./tokens { is_word, Phrase, starts_with, Token }
 
@@ -96,7 +97,7 @@ fn without_bare_names(message: [Token]) -> List<Token> {
   }
 
   // As in "undefined: total", but not "OverflowError: overflow".
-  if message is [.., _, :mark(':'), :word(_)] and not messages.is_label(message.last_items(3)) {
+  if message is [.., _, :mark(':'), :word(_)] and not layouts.is_label(message.last_items(3)) {
     stripped[message.size - 1] = :name
   }
 
