@@ -56,6 +56,13 @@ pub fn is_warning(message: [Token]) -> Bool {
   message is [label, ..] and is_word(label, ["warning"])
 }
 
+// Whether this is a warning, a note, or the source code that's shown with one.
+pub fn is_from_compiler(line: Line) -> Bool {
+  (from_label(line.parts) is some(message) and is_warning(message))
+    or line.text.contains("note: ")
+    or line.source_sign() is not :no_sign
+}
+
 // ## Messages with no label of their own
 
 const eclipse_headings: List<Text> = [

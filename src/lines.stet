@@ -27,6 +27,25 @@ pub fn Line.without_location(self) -> List<Token> {
   if @parts.find_where(part => part is :word(_)) is some(at) { copy @parts[at..] } else { [] }
 }
 
-pub fn is_underline(line: Str) -> Bool {
+// How far in it is. A stray space doesn't count.
+pub fn Line.depth(self) -> Int { @indent / 2 }
+
+// What shows that a line may be source code that a tool quotes.
+pub type SourceSign =
+  | no_sign
+  | gutter  // it starts as "3 | …" does, or is itself an underline
+  | underlined
+  | underlined_and_indented
+
+pub fn Line.source_sign(self) -> SourceSign {
+  if @is_underlined {
+    return if @depth() > 0 { :underlined_and_indented } else { :underlined }
+  }
+
+  has_gutter = @parts is [:mark('|'), ..] | [:name, :mark('|'), ..]
+  if has_gutter or is_underline(@text) { :gutter } else { :no_sign }
+}
+
+fn is_underline(line: Str) -> Bool {
   line.has('^') and line.bytes.all(byte => byte is '^' | '~' | ' ' | '\t')
 }
