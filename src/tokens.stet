@@ -45,7 +45,7 @@ pub fn starts_with(parts: [Token], phrase: Phrase) -> Bool {
   for at, wanted in phrase {
     fits = match wanted {
       :name => parts[at] is not :mark(_)
-      :word(word) => is_word(parts[at], [word])
+      :word(word) => parts[at] is :word(found) and found.equals_no_case_ascii(word)
       :mark(_) => parts[at] == wanted
     }
 
