@@ -3,15 +3,12 @@ import json
 import tasks
 import server/scenarios { Reply, TestClient, kill, start, wait }
 import ./main
+import ./samples { index_error, name_error, zero_error }
 import ./scene {
   add, answer, assistant, finish, instructor, open_lab, seats, server_settings, sign_up,
 }
 
 with scenarios
-
-const name_error = "NameError: name 'x' is not defined"
-const index_error = "IndexError: list index out of range"
-const zero_error = "ZeroDivisionError: division by zero"
 
 data Room { id: Text, ida: TestClient, tom: TestClient, uma: TestClient }
 

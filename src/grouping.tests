@@ -1,6 +1,7 @@
 // These tests run the real server, and see whom it groups for what they pasted.
 import server/scenarios
 import ./main
+import ./samples { index_error, name_error, unused_warning, zero_error }
 import ./scene { ask, finish, instructor, open_lab, seats, server_settings, sign_up }
 
 with scenarios
@@ -94,9 +95,6 @@ test "Java's exceptions go by their cause" {
   )
 }
 
-const name_error = "NameError: name 'x' is not defined"
-const zero_error = "ZeroDivisionError: division by zero"
-
 fn traceback(exception: Str) -> Text {
   "Traceback (most recent call last):\n  File \"a.py\", line 2, in <module>\n    f()\n{exception}"
 }
@@ -117,17 +115,15 @@ test "a chain of Python's tracebacks goes by the last, and separate ones by the 
 
 // ## A warning before a crash
 
-const warning = "a.c:4:7: warning: unused variable ‘n’ [-Wunused-variable]\n"
-
 test "C programs with the same warning go by how they crash" {
   division = "Floating point exception (core dumped)"
   expect_visits(
     [
-      warning + division,
-      "{warning}a.out: a.c:5: main: Assertion `argc > 1' failed.\nAborted (core dumped)",
-      "{warning}free(): double free detected in tcache 2\nAborted (core dumped)",
+      "{unused_warning}\n{division}",
+      "{unused_warning}\na.out: a.c:5: main: Assertion `argc > 1' failed.\nAborted (core dumped)",
+      "{unused_warning}\nfree(): double free detected in tcache 2\nAborted (core dumped)",
       division,
-      warning,
+      unused_warning,
     ],
     "Ann Dee, Bo, Cy, Eve",
   )
@@ -135,12 +131,10 @@ test "C programs with the same warning go by how they crash" {
 
 test "a warning doesn't hide an exception that C++ didn't catch" {
   crash = "terminate called after throwing an instance of 'int'\nAborted (core dumped)"
-  expect_visits([warning + crash, crash, warning], "Ann Bo, Cy")
+  expect_visits(["{unused_warning}\n{crash}", crash, unused_warning], "Ann Bo, Cy")
 }
 
 // ## An error in quotes
-
-const index_error = "IndexError: list index out of range"
 
 test "errors that are quoted in a sentence go by what's quoted" {
   expect_visits(

@@ -1,24 +1,22 @@
 import ./gist
+import ./samples { index_error, name_error, unused_warning }
 
 // Returns the message that's found, as a ticket shows it.
 fn found(error_text: Str) -> Text { gist.of(error_text).text }
 
 // ## What counts first
 
-const warning = "a.c:4:7: warning: unused variable ‘n’ [-Wunused-variable]"
 const bus_error = "Bus error (core dumped)"
-const name_error = "NameError: name 'x' is not defined"
-const index_error = "IndexError: list index out of range"
 
 test "an error in quotes gives way to a known crash, and goes ahead of any other" {
   (quoted, known_crash) = ("It says \"{index_error}\"", "Segmentation fault (core dumped)")
-  expect found("{warning}\n{known_crash}\n{quoted}") == known_crash
-  expect found("{warning}\n{bus_error}\n{quoted}") == index_error
+  expect found("{unused_warning}\n{known_crash}\n{quoted}") == known_crash
+  expect found("{unused_warning}\n{bus_error}\n{quoted}") == index_error
 }
 
 test "a crash that isn't known gives way to a line that ends in error:, and to a later warning" {
-  expect found("{warning}\n{bus_error}\nthen this error:\nno marks") == "error: no marks"
-  expect found("{bus_error}\n{warning}") == "warning: unused variable _ [- Wunused-variable]"
+  expect found("{unused_warning}\n{bus_error}\nthen this error:\nno marks") == "error: no marks"
+  expect found("{bus_error}\n{unused_warning}") == "warning: unused variable _ [- Wunused-variable]"
 }
 
 test "a known crash goes ahead of a later error" {

@@ -1,6 +1,7 @@
 // The people and the steps that the tests of the whole server share.
 import json
 import server/scenarios { Reply, TestClient, anonymous, as_user }
+import ./samples { name_error }
 
 pub const server_settings: List<Str> = ["INSTRUCTOR_NAME=ida", "INSTRUCTOR_PASSWORD=ida password"]
 
@@ -19,8 +20,6 @@ pub fn instructor() -> TestClient { log_in("ida") }
 pub fn open_lab(ida: TestClient, title: Str = "Week 1") -> Text {
   ida.post("/labs", json.object().put("title", title).finish()).text_at("id")
 }
-
-pub const name_error = "NameError: name 'total' is not defined"
 
 pub fn ask(
   student: TestClient,

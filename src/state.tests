@@ -1,5 +1,6 @@
 // These tests break each rule in `State.rules` on purpose. The routes never do, so nothing else
 // would notice if a rule were weakened or removed.
+import ./samples { new_ticket }
 
 // Returns the name or the message of the rule that an edit breaks, or none if it's allowed.
 fn broken_by(before: State, user_id: Str, role: Int, make_edit: fn(edit State)) -> Text? {
@@ -39,18 +40,6 @@ test "only an instructor changes the class list" {
 }
 
 fn key_of(student: Str) -> TicketKey { ("monday", student, "1") }
-
-fn new_ticket(is_private: Bool = false) -> Ticket {
-  Ticket {
-    seat: "A1",
-    exercise: "3",
-    error_text: Frozen.of("KeyError"),
-    problem: Frozen.of(Problem("3", "KeyError")),
-    topic: "1",
-    is_private,
-    asked_at: Moment.epoch(),
-  }
-}
 
 // Ann, Bo and Pia are waiting, and Pia has asked for private help.
 fn monday() -> State {

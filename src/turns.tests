@@ -1,4 +1,4 @@
-import ./problem { Problem }
+import ./samples { new_ticket }
 
 fn student(
   name: Str,
@@ -8,16 +8,8 @@ fn student(
   is_private: Bool = false,
   is_overdue: Bool = false,
 ) -> Waiting {
-  ticket = Ticket {
-    seat: "A1",
-    exercise: "3",
-    error_text: Frozen.of(error_text),
-    problem: Frozen.of(Problem("3", error_text)),
-    topic: "1",
-    is_private,
-    asked_at: Moment.epoch() + 1m * asked_minute,
-  }
-
+  asked_at = Moment.epoch() + 1m * asked_minute
+  ticket = Ticket { ..new_ticket(error_text, is_private), asked_at }
   Waiting { key: ("lab", name, name), ticket, minutes_had, is_overdue }
 }
 

@@ -3,6 +3,7 @@ import json
 import tasks
 import server/scenarios { Reply, TestClient, anonymous, checkpoint, kill, move_clock, start, wait }
 import ./main
+import ./samples { index_error, name_error, zero_error }
 import ./scene {
   answer, ask, assistant, finish, instructor, open_lab, seats, server_settings, sign_up,
 }
@@ -107,9 +108,6 @@ test "only an instructor changes a limit, and only that of the open lab" {
 }
 
 // ## Who is overdue
-
-const name_error = "NameError: name 'x' is not defined"
-const index_error = "IndexError: list index out of range"
 
 data Room { id: Text, ida: TestClient, tom: TestClient, uma: TestClient }
 
@@ -222,7 +220,7 @@ test "a change of limit applies at once to those who are waiting" {
 fn Room.two_are_overdue_and_two_are_new(self) {
   ann = sends("ann", name_error)
   @visit_and_finish()
-  cy = sends("cy", "ZeroDivisionError: division by zero")
+  cy = sends("cy", zero_error)
   @visit_and_finish()
   cy.is_still_stuck()
   wait(1s)
