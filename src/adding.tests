@@ -2,10 +2,10 @@
 import json
 import tasks
 import server/scenarios { Reply, TestClient, kill, start, wait }
-import ./main
 import ./samples { index_error, name_error, zero_error }
 import ./scene {
-  add, answer, assistant, finish, instructor, open_lab, seats, server_settings, sign_up,
+  add, answer, assistant, finish, instructor, open_lab, seats, sign_up, visit_by, with_server,
+  withdraw,
 }
 
 with scenarios
@@ -13,7 +13,7 @@ with scenarios
 data Room { id: Text, ida: TestClient, tom: TestClient, uma: TestClient }
 
 fn with_room(scene: fn(Room)) {
-  scenarios.run(main.main, settings: server_settings, () => {
+  with_server(() => {
     (ida, tom, uma) = (instructor(), assistant("tom"), assistant("uma"))
     scene(Room { id: open_lab(ida), ida, tom, uma })
   })
@@ -46,9 +46,7 @@ fn Student.is_still_stuck(self) {
   expect answer(@client, @ticket, unstuck: false).status() == 200
 }
 
-fn Student.withdraw(self) -> Reply { @client.post("/tickets/{@id()}/withdraw", "") }
-
-fn visit_by(helper: TestClient) -> Reply { helper.post("/visits", "") }
+fn Student.withdraw(self) -> Reply { withdraw(@client, @ticket) }
 
 fn Room.visit_and_finish(self) { expect finish(@tom, visit_by(@tom)).status() == 200 }
 

@@ -1,8 +1,7 @@
 // These tests run the real server, and see whom it groups for what they pasted.
 import server/scenarios
-import ./main
 import ./samples { index_error, name_error, unused_warning, zero_error }
-import ./scene { ask, finish, instructor, open_lab, seats, server_settings, sign_up }
+import ./scene { ask, finish, instructor, open_lab, seats, sign_up, visit_by, with_server }
 
 with scenarios
 
@@ -11,7 +10,7 @@ const students: List<Text> = ["Ann", "Bo", "Cy", "Dee", "Eve"]
 // The students send these texts in turn. The visits have to be as in "Ann Cy, Bo", and the report
 // has to have a line for each.
 fn expect_visits(texts: [Text], expected: Str) {
-  scenarios.run(main.main, settings: server_settings, () => {
+  with_server(() => {
     ida = instructor()
     lab = open_lab(ida)
     for at, text in texts {
@@ -20,7 +19,7 @@ fn expect_visits(texts: [Text], expected: Str) {
 
     var groups = List<Text>()
     while ida.get("/queue").int_at("queue.size") > 0 {
-      visit = ida.post("/visits", "")
+      visit = visit_by(ida)
       groups.push(seats(visit, "tickets"))
       _ = finish(ida, visit)
     }

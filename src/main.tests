@@ -8,20 +8,11 @@ import server/scenarios { Reply, TestClient, anonymous, kill, start, wait }
 import server/two_worlds
 import ./model { desk_count, Model, student_count }
 import ./scene {
-  add, answer, ask, assistant, finish, instructor, log_in, open_lab, seats, server_settings,
-  sign_up,
+  add, answer, ask, assistant, enter, finish, instructor, log_in, open_lab, seats, sign_up,
+  visit_by, with_lab, with_server, withdraw,
 }
 
 with scenarios
-
-fn with_server(scene: fn()) { scenarios.run(main, settings: server_settings, scene) }
-
-fn with_lab(scene: fn()) {
-  with_server(() => {
-    _ = open_lab(instructor())
-    scene()
-  })
-}
 
 // ## Labs
 
@@ -60,6 +51,15 @@ test "a lab closes once, and then another can open" {
 
 // ## Accounts
 
+test "a form signs up and logs in, as JSON does" {
+  with_server(() => {
+    for route in ["/join", "/login"] {
+      reply = anonymous().post(route, "name=ann&password=a+long+password", :form)
+      expect anonymous().with_login(reply).get("/tickets").status() == 200
+    }
+  })
+}
+
 test "logging out ends that session alone" {
   with_lab(() => {
     (at_home, in_lab) = (sign_up("ann"), log_in("ann"))
@@ -77,10 +77,10 @@ test "only an instructor appoints an assistant, who doesn't become an instructor
     expect ida.put("/assistants/nobody", "").status() == 404
     expect ida.put("/assistants/tom", "").status() == 204
     expect tom.get("/labs").status() == 403
-    expect role_of("tom") == 1
+    expect enter("/login", "tom").int_at("role") == 1
 
     expect ida.delete("/assistants/tom").status() == 204
-    expect role_of("tom") == 0
+    expect enter("/login", "tom").int_at("role") == 0
     expect ida.delete("/assistants/ida").status() == 403
   })
 }
@@ -123,10 +123,6 @@ test "anyone who can log in can be appointed and dismissed under that name" (pic
       expect ida.delete(route).status() == 204 and member.get("/queue").status() == 403
     }
   })
-}
-
-fn role_of(name: Str) -> Int {
-  anonymous().post("/login", "name={name}&password={name}+password", :form).int_at("role")
 }
 
 // ## Tickets
@@ -184,11 +180,11 @@ test "a student who asks twice at once gets one ticket" {
 test "only its student withdraws a ticket, and may then ask again" {
   with_lab(() => {
     (ann, bo) = (sign_up("ann"), sign_up("bo"))
-    withdraw = "/tickets/{ask(ann, "A1").text_at("id")}/withdraw"
+    ticket = ask(ann, "A1")
     expect ask(ann, "A1").text_at("error") == "ticket_open"
-    expect bo.post(withdraw, "").status() == 404
-    expect ann.post(withdraw, "").text_at("status") == "withdrawn"
-    expect ann.post(withdraw, "").status() == 409
+    expect withdraw(bo, ticket).status() == 404
+    expect withdraw(ann, ticket).text_at("status") == "withdrawn"
+    expect withdraw(ann, ticket).status() == 409
     expect ask(ann, "A1").status() == 201
   })
 }
@@ -199,7 +195,7 @@ test "assistants see the queue in order, until they're dismissed" {
   with_lab(() => {
     (tom, ann, bo, cy) = (assistant("tom"), sign_up("ann"), sign_up("bo"), sign_up("cy"))
     _ = ask(bo, "B2")
-    _ = cy.post("/tickets/{ask(cy, "C3").text_at("id")}/withdraw", "")
+    _ = withdraw(cy, ask(cy, "C3"))
     _ = ask(ann, "A1")
     expect seats(tom.get("/queue"), "queue") == "B2 A1"
     expect ann.get("/queue").status() == 403
@@ -214,20 +210,20 @@ test "assistants see the queue in order, until they're dismissed" {
 test "an assistant gets the first student, and those who match and don't mind a group" {
   with_lab(() => {
     (tom, uma, vic) = (assistant("tom"), assistant("uma"), assistant("vic"))
-    expect tom.post("/visits", "").status() == 204
+    expect visit_by(tom).status() == 204
 
     _ = ask(sign_up("ann"), "A1", "line 3\nNameError: name 'n' is not defined")
     _ = ask(sign_up("pia"), "P4", private: true)
     _ = ask(sign_up("bo"), "B2", "ZeroDivisionError: division by zero")
     _ = ask(sign_up("cy"), "C3", "line 70\nNameError: name 'size' is not defined")
-    expect seats(tom.post("/visits", ""), "tickets") == "A1 C3"
-    expect tom.post("/visits", "").text_at("error") == "visit_under_way"
-    expect seats(uma.post("/visits", ""), "tickets") == "P4"
+    expect seats(visit_by(tom), "tickets") == "A1 C3"
+    expect visit_by(tom).text_at("error") == "visit_under_way"
+    expect seats(visit_by(uma), "tickets") == "P4"
 
     expect seats(vic.get("/queue"), "queue") == "B2"
     expect seats(vic.get("/visits"), "visits.0.tickets") == "A1 C3"
     expect log_in("cy").get("/tickets").text_at("tickets.0.status") == "being_helped"
-    expect log_in("bo").post("/visits", "").status() == 403
+    expect visit_by(log_in("bo")).status() == 403
   })
 }
 
@@ -245,7 +241,7 @@ test "students whose unit tests fail for different reasons are helped and report
     _ = ask(sign_up("ann"), "A1", "{heading}\nZeroDivisionError: division by zero")
     _ = ask(sign_up("bo"), "B2", "{heading}\nNameError: name 'total' is not defined")
     _ = ask(sign_up("cy"), "C3", "ZeroDivisionError: division by zero")
-    expect seats(ida.post("/visits", ""), "tickets") == "A1 C3"
+    expect seats(visit_by(ida), "tickets") == "A1 C3"
 
     report = ida.get("/labs/{lab}/report")
     expect report.text_at("problems.0.problem") == "ZeroDivisionError: division by zero"
@@ -260,10 +256,10 @@ test "C students who each forgot a semicolon are helped and reported together" {
     _ = ask(sign_up("ann"), "A1", "a.c:3:2: error: expected ‘,’ or ‘;’ before ‘return’")
     _ = ask(sign_up("bo"), "B2", "b.c:3:7: error: expected ‘;’ before ‘}’ token")
     _ = ask(sign_up("cy"), "C3", "c.c:4:9: error: expected ‘)’ before ‘;’ token")
-    visit = tom.post("/visits", "")
+    visit = visit_by(tom)
     expect seats(visit, "tickets") == "A1 B2"
     _ = finish(tom, visit)
-    expect seats(tom.post("/visits", ""), "tickets") == "C3"
+    expect seats(visit_by(tom), "tickets") == "C3"
 
     report = ida.get("/labs/{lab}/report")
     expect report.int_at("problems.size") == 2
@@ -291,7 +287,7 @@ test "an error in color is grouped with the same one without, and is kept as it 
     (anns, bos) = (ask(sign_up("ann"), "A1", colored), ask(sign_up("bo"), "B2", plain))
     expect anns.text_at("problem") == problem and bos.text_at("problem") == problem
     expect anns.text_at("error") == colored
-    expect seats(assistant("tom").post("/visits", ""), "tickets") == "A1 B2"
+    expect seats(visit_by(assistant("tom")), "tickets") == "A1 B2"
   })
 }
 
@@ -299,10 +295,7 @@ test "of two assistants who ask at once, only one is sent to a student" {
   with_lab(() => {
     assistants = [assistant("tom"), assistant("uma")]
     _ = ask(sign_up("ann"), "A1")
-    statuses = simulate(
-      only: [],
-      () => tasks.map_index(2, at => assistants[at].post("/visits", "").status()),
-    )
+    statuses = simulate(only: [], () => tasks.map_index(2, at => visit_by(assistants[at]).status()))
     expect statuses.sorted() == [201, 204]
   })
 }
@@ -310,9 +303,12 @@ test "of two assistants who ask at once, only one is sent to a student" {
 test "a student who withdraws as an assistant sets off is either visited or withdrawn" {
   with_lab(() => {
     (tom, ann) = (assistant("tom"), sign_up("ann"))
-    calls = [(tom, "/visits"), (ann, "/tickets/{ask(ann, "A1").text_at("id")}/withdraw")]
-    statuses =
-      simulate(only: [], () => tasks.map_index(2, at => calls[at].0.post(calls[at].1, "").status()))
+    ticket = ask(ann, "A1")
+    statuses = simulate(only: [], () => tasks.map_index(2, at => match at {
+      0 => visit_by(tom).status()
+      else => withdraw(ann, ticket).status()
+    }))
+
     expect statuses == [201, 409] or statuses == [204, 200]
   })
 }
@@ -322,7 +318,7 @@ test "a visit's minutes are divided among its students, once" {
     tom = assistant("tom")
     students = ["ann", "bo", "cy"].map(name => sign_up(name))
     for student in students { _ = ask(student, "A1") }
-    visit = tom.post("/visits", "")
+    visit = visit_by(tom)
     wait(9m + 30s)
     finished = finish(tom, visit)
     expect finished.int_at("minutes") == 10 and finished.json_at("shares") == "[4,3,3]"
@@ -330,7 +326,7 @@ test "a visit's minutes are divided among its students, once" {
     expect students.map(student => student.get("/tickets").int_at("tickets.0.minutes")) == [4, 3, 3]
 
     // They aren't visited again unless they say that they're still stuck.
-    expect tom.post("/visits", "").status() == 204
+    expect visit_by(tom).status() == 204
     expect tom.get("/visits").int_at("visits.size") == 0
   })
 }
@@ -339,11 +335,11 @@ test "a visit's shares are its own, and the odd minute goes to whoever had the l
   with_lab(() => {
     (tom, ann, bo) = (assistant("tom"), sign_up("ann"), sign_up("bo"))
     anns = ask(ann, "A1")
-    _ = finish(tom, tom.post("/visits", ""))
+    _ = finish(tom, visit_by(tom))
     _ = answer(ann, anns, unstuck: false)
     _ = ask(bo, "B2")
 
-    visit = tom.post("/visits", "")
+    visit = visit_by(tom)
     wait(4m + 30s)
     finished = finish(tom, visit)
     expect seats(finished, "tickets") == "B2 A1" and finished.json_at("shares") == "[3,2]"
@@ -356,7 +352,7 @@ test "the instructor can finish a forgotten visit with its true length, and then
     (ida, tom, uma) = (instructor(), assistant("tom"), assistant("uma"))
     close = "/labs/{open_lab(ida)}/close"
     _ = ask(sign_up("ann"), "A1")
-    visit = tom.post("/visits", "")
+    visit = visit_by(tom)
     wait(89m + 30s)
     expect ida.post(close, "").text_at("error") == "visit_under_way"
     expect finish(uma, visit).status() == 403
@@ -376,7 +372,7 @@ test "a student answers for themselves, once their visit has finished" {
     (tom, ann) = (assistant("tom"), sign_up("ann"))
     ticket = ask(ann, "A1")
     expect answer(ann, ticket, unstuck: true).text_at("error") == "wrong_status"
-    visit = tom.post("/visits", "")
+    visit = visit_by(tom)
     expect answer(ann, ticket, unstuck: false).status() == 409
     _ = finish(tom, visit)
 
@@ -384,7 +380,7 @@ test "a student answers for themselves, once their visit has finished" {
     expect answer(tom, ticket, unstuck: true).status() == 404
     expect answer(ann, ticket, unstuck: true).text_at("status") == "unstuck"
     expect answer(ann, ticket, unstuck: false).status() == 409
-    expect tom.post("/visits", "").status() == 204
+    expect visit_by(tom).status() == 204
   })
 }
 
@@ -392,7 +388,7 @@ test "a student who is still stuck keeps their waiting time, and one who asks an
   with_lab(() => {
     (tom, ann, bo, cy) = (assistant("tom"), sign_up("ann"), sign_up("bo"), sign_up("cy"))
     (anns, bos) = (ask(ann, "A1"), ask(bo, "B2"))
-    visit = tom.post("/visits", "")
+    visit = visit_by(tom)
     wait(5m + 30s)
     _ = finish(tom, visit)
 
@@ -413,7 +409,7 @@ test "help in an earlier lab doesn't count" {
     (ida, ann) = (instructor(), sign_up("ann"))
     lab = open_lab(ida)
     _ = ask(ann, "A1")
-    expect finish(ida, ida.post("/visits", "")).int_at("minutes") == 1
+    expect finish(ida, visit_by(ida)).int_at("minutes") == 1
     _ = ida.post("/labs/{lab}/close", "")
 
     _ = open_lab(ida)
@@ -440,7 +436,7 @@ test "asking for private help in the query is refused, and in the body it's gran
 
     anns = ann.post("/tickets", ticket_fields + `,"private":true}`)
     expect anns.status() == 201 and bo.post("/tickets", ticket_fields + "}").status() == 201
-    visit = tom.post("/visits", "")
+    visit = visit_by(tom)
     expect visit.int_at("tickets.size") == 1 and visit.text_at("tickets.0.id") == anns.text_at("id")
   })
 }
@@ -449,7 +445,7 @@ test "a visit doesn't finish if its minutes are misplaced or misspelled" {
   with_lab(() => {
     (tom, ann) = (assistant("tom"), sign_up("ann"))
     _ = ask(ann, "A1")
-    visit = tom.post("/visits", "")
+    visit = visit_by(tom)
     expect is_refusal_of(finish(tom, visit, body: `{"minutes": 0}`), "minutes")
     expect is_refusal_of(finish(tom, visit, "?minute=0"), "minute")
     expect is_refusal_of(finish(tom, visit, "?minutes=0&note=x"), "note")
@@ -491,7 +487,7 @@ test "an empty query has no option to refuse" {
   with_lab(() => {
     ida = instructor()
     expect sign_up("ann").post("/tickets?", ticket_fields + "}").status() == 201
-    expect finish(ida, ida.post("/visits", ""), "?", "\{ }\n").status() == 200
+    expect finish(ida, visit_by(ida), "?", "\{ }\n").status() == 200
   })
 }
 
@@ -506,7 +502,7 @@ test "however I ask for a private ticket, I get one or am refused" {
           expect ann.get("/tickets").body == before
         } else {
           expect reply.status() == 201 and reply.json_at("private") == "true"
-          expect ann.post("/tickets/{reply.text_at("id")}/withdraw", "").status() == 200
+          expect withdraw(ann, reply).status() == 200
         }
       }
     }
@@ -517,7 +513,7 @@ test "if I ask for private help as I say that I'm still stuck, I'm refused" {
   with_lab(() => {
     (ida, ann) = (instructor(), sign_up("ann"))
     path = "/tickets/{ask(ann, "A1").text_at("id")}/answer"
-    _ = finish(ida, ida.post("/visits", ""))
+    _ = finish(ida, visit_by(ida))
     expect is_refusal_of(ann.post("{path}?private=true", `{"unstuck":false}`), "private")
     expect is_refusal_of(ann.post(path, `{"unstuck":false,"private":true}`), "private")
     expect ann.get("/tickets").text_at("tickets.0.status") == "visited"
@@ -528,7 +524,7 @@ test "however I give a visit's length, that's what it charges, or it stays under
   with_lab(() => {
     (tom, ann) = (assistant("tom"), sign_up("ann"))
     ticket = ask(ann, "A1")
-    var visit = tom.post("/visits", "")
+    var visit = visit_by(tom)
     for name in spellings("minutes") {
       for (query, body) in placements("\{", name, "0") {
         reply = finish(tom, visit, query, body)
@@ -537,7 +533,7 @@ test "however I give a visit's length, that's what it charges, or it stays under
         } else {
           expect reply.status() == 200 and reply.int_at("minutes") == 0
           _ = answer(ann, ticket, unstuck: false)
-          visit = tom.post("/visits", "")
+          visit = visit_by(tom)
         }
       }
     }
@@ -554,13 +550,13 @@ test "the report ranks a lab's problems by their minutes, and outlasts the lab" 
     bos = ask(bo, "B2", "IndexError: list index out of range")
     cys = ask(cy, "C3", "IndexError: string index out of range")
     for length in [90s, 390s] {
-      visit = ida.post("/visits", "")
+      visit = visit_by(ida)
       wait(length)
       _ = finish(ida, visit)
     }
 
     _ = answer(bo, bos, unstuck: true)
-    _ = cy.post("/tickets/{cys.text_at("id")}/withdraw", "")
+    _ = withdraw(cy, cys)
     _ = ask(cy, "C3", "IndexError: tuple index out of range")
     _ = ida.post("/labs/{lab}/close", "")
     next_lab = open_lab(ida)
@@ -602,7 +598,7 @@ test "an error with no words left is in nobody's group, and has its own line in 
     ida = instructor()
     lab = open_lab(ida)
     for name in ["ann", "bo"] { expect ask(sign_up(name), name, "42").status() == 201 }
-    expect seats(ida.post("/visits", ""), "tickets") == "ann"
+    expect seats(visit_by(ida), "tickets") == "ann"
     expect ida.get("/labs/{lab}/report").int_at("problems.size") == 2
   })
 }
@@ -661,10 +657,6 @@ test "a class list takes 1,000 of the longest names, and a repeat isn't counted"
   })
 }
 
-fn enter(route: Str, name: Str) -> Reply {
-  anonymous().post(route, json.object().put("name", name).put("password", "a password!").finish())
-}
-
 test "a name may be listed just if someone could sign up with it, and listing it doesn't take it" {
   odd = [
     "",
@@ -708,7 +700,7 @@ test "listed names are compared as they are at login, both to admit and to find 
     for (one, other, are_same) in alike_names {
       expect put_class(ida, [one, other]).status() == 204
       expect class_of(ida)?.size == if are_same { 1 } else { 2 }
-      student = anonymous().with_login(enter("/join", other))
+      student = sign_up(other)
       expect enter("/login", one).status() == if are_same { 200 } else { 401 }
       expect put_class(ida, [one]).status() == 204
       expect ask(student, "A1").status() == if are_same { 201 } else { 403 }
@@ -737,15 +729,15 @@ test "a student who is taken off the class list keeps their ticket, and can't ma
   with_lab(() => {
     (ida, tom, ann, bo) = (instructor(), assistant("tom"), sign_up("ann"), sign_up("bo"))
     (_, bos) = (ask(ann, "A1"), ask(bo, "B2"))
-    expect seats(finish(tom, tom.post("/visits", "")), "tickets") == "A1 B2"
+    expect seats(finish(tom, visit_by(tom)), "tickets") == "A1 B2"
     expect put_class(ida, ["ann"]).status() == 204
 
     answered = answer(bo, bos, unstuck: false)
     expect answered.text_at("status") == "waiting"
     expect answered.text_at("waiting_since") == bos.text_at("waiting_since")
     expect is_kept_out(bo)
-    expect seats(finish(tom, tom.post("/visits", "")), "tickets") == "B2"
-    expect bo.post("/tickets/{bos.text_at("id")}/withdraw", "").status() == 200
+    expect seats(finish(tom, visit_by(tom)), "tickets") == "B2"
+    expect withdraw(bo, bos).status() == 200
     expect is_kept_out(bo)
     expect ida.delete("/class").status() == 204
     expect ask(bo, "B2").status() == 201
@@ -781,7 +773,7 @@ test "a student who asks as the list changes either gets a ticket or is kept out
     expect statuses == [204, 201, 200] or statuses == [204, 403, 200]
     expect ida.get("/queue").int_at("queue.size") == if statuses[1] == 201 { 1 } else { 0 }
     expect is_kept_out(bo)
-    expect ask(anonymous().with_login(enter("/login", "dee")), "D4").status() == 201
+    expect ask(log_in("dee"), "D4").status() == 201
   })
 }
 
@@ -869,8 +861,7 @@ test "a busy lab goes as the plain model says" (seed: u64) {
           expect reply.status() == if expected.answer(who, unstuck) { 200 } else { 409 }
         }
         6 => {
-          id = (tickets.get(who) else continue).text_at("id")
-          reply = students[who].post("/tickets/{id}/withdraw", "")
+          reply = withdraw(students[who], tickets.get(who) else continue)
           expect reply.status() == if expected.withdraw(who) { 200 } else { 409 }
         }
         else => if under_way.swap_remove(helper) is some(visit) {
@@ -882,7 +873,7 @@ test "a busy lab goes as the plain model says" (seed: u64) {
           expected.finish_visit(visit.planned, length)
           expect finish(helpers[helper], visit.reply).int_at("minutes") == length
         } else {
-          (reply, next) = (helpers[helper].post("/visits", ""), expected.start_visit())
+          (reply, next) = (visit_by(helpers[helper]), expected.start_visit())
           expect reply.status() == if next is none { 204 } else { 201 }
           planned = next else continue
           expect seats(reply, "tickets") == seats_of(planned.listed)
@@ -919,7 +910,7 @@ test "whatever fails, a visit's minutes are charged once, to all of its students
   with_lab(() => {
     (tom, students) = (assistant("tom"), [sign_up("ann"), sign_up("bo")])
     for student in students { _ = ask(student, "A1") }
-    visit = tom.post("/visits", "")
+    visit = visit_by(tom)
     wait(10m)
     retrying = tom.with_header("idempotency-key", "finish")
     first_try = simulate(() => finish(retrying, visit, "?minutes=5"))
@@ -938,11 +929,11 @@ test "whatever fails, a visit's minutes are charged once, to all of its students
 fn set_up_student(name: Str) -> Customer {
   (ida, student) = (instructor(), sign_up(name))
   _ = put_class(ida, [name])
-  _ = student.post("/tickets/{ask(student, name).text_at("id")}/withdraw", "")
+  _ = withdraw(student, ask(student, name))
   ticket = ask(student, name, "{name} is stuck")
   _ = ida.delete("/class")
   helper = assistant("{name}-helper")
-  visit = helper.post("/visits", "")
+  visit = visit_by(helper)
   _ = ask(sign_up("{name}-neighbor"), "next to {name}")
   _ = add(helper, visit, "next to {name}")
   _ = finish(helper, visit)
@@ -995,7 +986,7 @@ const alike_errors = [
 // Tries the writes that two_worlds can't make up for itself. It compares the refusals.
 fn pry(outsider: TestClient, ticket: Reply) {
   expect answer(outsider, ticket, unstuck: true).status() == 404
-  expect outsider.post("/tickets/{ticket.text_at("id")}/withdraw", "").status() == 404
+  expect withdraw(outsider, ticket).status() == 404
   expect outsider.delete("/assistants/tom").status() == 403
   lab = instructor().get("/labs").text_at("labs.0.id")
   expect outsider.post("/labs/{lab}/close", "").status() == 403
@@ -1017,7 +1008,7 @@ test "Bo can't tell where Ann sits or what she sent, before, during or after the
 
     _ = ask(bo, "B2")
     if last_status != "waiting" {
-      visit = tom.post("/visits", "")
+      visit = visit_by(tom)
       expect visit.int_at("tickets.size") == 2
       expect finish(bo, visit).status() == 403
       if last_status == "visited" { _ = finish(tom, visit) }
@@ -1034,18 +1025,14 @@ test "Bo can't tell whether Ann was unstuck by their visit, is still stuck, or l
   two_worlds.run(with_lab, worlds => {
     (tom, ann, bo) = (assistant("tom"), sign_up("ann"), sign_up("bo"))
     (anns, bos) = (ask(ann, "A1"), ask(bo, "B2"))
-    visit = tom.post("/visits", "")
+    visit = visit_by(tom)
     wait(4m + 30s)
     expect finish(tom, visit).json_at("shares") == "[3,2]"
     _ = worlds.secretly_either(
       owner: ann,
       outsiders: [bo, anonymous()],
       () => answer(ann, anns, unstuck: false),
-      () => if leaves {
-        ann.post("/tickets/{anns.text_at("id")}/withdraw", "")
-      } else {
-        answer(ann, anns, unstuck: true)
-      },
+      () => if leaves { withdraw(ann, anns) } else { answer(ann, anns, unstuck: true) },
     )
 
     pry(bo, anns)
@@ -1060,7 +1047,7 @@ test "Bo can't tell that Ann is in his visit while it lasts" {
     (tom, ann, bo) = (assistant("tom"), sign_up("ann"), sign_up("bo"))
     anns = worlds.secretly(owner: ann, outsiders: [bo, anonymous()], () => ask(ann, "A1"))
     _ = ask(bo, "B2")
-    expect seats(tom.post("/visits", ""), "tickets").ends_with("B2")
+    expect seats(visit_by(tom), "tickets").ends_with("B2")
     pry(bo, anns)
   })
 }
@@ -1070,7 +1057,7 @@ test "Bo can't tell that Ann has been added to his visit while it lasts" {
   two_worlds.run(with_lab, worlds => {
     (tom, ann, bo) = (assistant("tom"), sign_up("ann"), sign_up("bo"))
     _ = ask(bo, "B2")
-    visit = tom.post("/visits", "")
+    visit = visit_by(tom)
     anns = worlds.secretly(owner: ann, outsiders: [bo, anonymous()], () => {
       ticket = ask(ann, "A1")
       expect add(tom, visit, "A1").status() == 200

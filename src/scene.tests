@@ -1,20 +1,48 @@
-// The people and the steps that the tests of the whole server share.
+// The server, the people and the requests that the tests of the whole server share. It runs on a
+// simulated network, disk and clock.
 import json
 import server/scenarios { Reply, TestClient, anonymous, as_user }
+import ./main
 import ./samples { name_error }
 
-pub const server_settings: List<Str> = ["INSTRUCTOR_NAME=ida", "INSTRUCTOR_PASSWORD=ida password"]
+// ## The server
 
-pub fn sign_up(name: Str) -> TestClient {
-  as_user(name).with_login(anonymous().post("/join", "name={name}&password={name}+password", :form))
+// Everyone has this one.
+const password = "a password!"
+
+pub fn with_server(scene: fn()) {
+  scenarios.run(
+    main.main,
+    settings: ["INSTRUCTOR_NAME=ida", "INSTRUCTOR_PASSWORD={password}"],
+    scene,
+  )
 }
 
-pub fn log_in(name: Str) -> TestClient {
-  as_user(name)
-    .with_login(anonymous().post("/login", "name={name}&password={name}+password", :form))
+pub fn with_lab(scene: fn()) {
+  with_server(() => {
+    _ = open_lab(instructor())
+    scene()
+  })
 }
 
+// ## People
+
+// `route` is "/join" or "/login".
+pub fn enter(route: Str, name: Str) -> Reply {
+  anonymous().post(route, json.object().put("name", name).put("password", password).finish())
+}
+
+pub fn sign_up(name: Str) -> TestClient { as_user(name).with_login(enter("/join", name)) }
+pub fn log_in(name: Str) -> TestClient { as_user(name).with_login(enter("/login", name)) }
 pub fn instructor() -> TestClient { log_in("ida") }
+
+pub fn assistant(name: Str) -> TestClient {
+  member = sign_up(name)
+  expect instructor().put("/assistants/{name}", "").status() == 204
+  member
+}
+
+// ## Requests
 
 // Returns the new lab's id.
 pub fn open_lab(ida: TestClient, title: Str = "Week 1") -> Text {
@@ -31,16 +59,16 @@ pub fn ask(
   student.post("/tickets", body.put("private", private).finish())
 }
 
-pub fn assistant(name: Str) -> TestClient {
-  member = sign_up(name)
-  expect instructor().put("/assistants/{name}", "").status() == 204
-  member
+pub fn answer(student: TestClient, ticket: Reply, unstuck: Bool) -> Reply {
+  body = json.object().put("unstuck", unstuck).finish()
+  student.post("/tickets/{ticket.text_at("id")}/answer", body)
 }
 
-// Returns the seats in one of a reply's lists, as in "A1 B2".
-pub fn seats(reply: Reply, list: Str) -> Text {
-  List.filled_by(reply.int_at("{list}.size"), at => reply.text_at("{list}.{at}.seat")).join(" ")
+pub fn withdraw(student: TestClient, ticket: Reply) -> Reply {
+  student.post("/tickets/{ticket.text_at("id")}/withdraw", "")
 }
+
+pub fn visit_by(helper: TestClient) -> Reply { helper.post("/visits", "") }
 
 pub fn add(helper: TestClient, visit: Reply, seat: Str) -> Reply {
   helper.post("/visits/{visit.text_at("id")}/add", json.object().put("seat", seat).finish())
@@ -50,7 +78,9 @@ pub fn finish(helper: TestClient, visit: Reply, query: Str = "", body: Str = "")
   helper.post("/visits/{visit.text_at("id")}/finish{query}", body)
 }
 
-pub fn answer(student: TestClient, ticket: Reply, unstuck: Bool) -> Reply {
-  body = json.object().put("unstuck", unstuck).finish()
-  student.post("/tickets/{ticket.text_at("id")}/answer", body)
+// ## Replies
+
+// Returns the seats in one of a reply's lists, as in "A1 B2".
+pub fn seats(reply: Reply, list: Str) -> Text {
+  List.filled_by(reply.int_at("{list}.size"), at => reply.text_at("{list}.{at}.seat")).join(" ")
 }

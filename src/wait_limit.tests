@@ -2,15 +2,13 @@
 import json
 import tasks
 import server/scenarios { Reply, TestClient, anonymous, checkpoint, kill, move_clock, start, wait }
-import ./main
 import ./samples { index_error, name_error, zero_error }
 import ./scene {
-  answer, ask, assistant, finish, instructor, open_lab, seats, server_settings, sign_up,
+  answer, ask, assistant, finish, instructor, open_lab, seats, sign_up, visit_by, with_server,
+  withdraw,
 }
 
 with scenarios
-
-fn with_server(scene: fn()) { scenarios.run(main.main, settings: server_settings, scene) }
 
 // `seconds` is JSON, here and below.
 fn open_with_limit(ida: TestClient, seconds: Str) -> Reply {
@@ -132,9 +130,7 @@ fn Student.is_still_stuck(self) {
   expect answer(@client, @ticket, unstuck: false).status() == 200
 }
 
-fn Room.visit_and_finish(self) {
-  expect finish(@tom, @tom.post("/visits", "")).status() == 200
-}
+fn Room.visit_and_finish(self) { expect finish(@tom, visit_by(@tom)).status() == 200 }
 
 // She has had a minute of help, and is in the queue again.
 fn Room.ann_is_back(self, private: Bool = false) {
@@ -174,8 +170,7 @@ test "a student is overdue once they've been back in the queue for as long as th
     wait(pause)
     _ = sends("bo", index_error)
     expect room.queue() == if is_overdue { "bo, ann overdue next" } else { "bo next, ann" }
-    expect listing(room.tom.post("/visits", ""))
-      == if is_overdue { "ann, out of turn" } else { "bo" }
+    expect listing(visit_by(room.tom)) == if is_overdue { "ann, out of turn" } else { "bo" }
   })
 }
 
@@ -186,7 +181,7 @@ test "saying that I'm still stuck begins a new stretch, and keeps my waiting tim
     wait(6s)
     expect room.queue() == "ann overdue next"
     expect time_at(room.tom.get("/queue"), "queue.0.queued_at") == asked_at
-    expect listing(finish(room.tom, room.tom.post("/visits", ""))) == "ann"
+    expect listing(finish(room.tom, visit_by(room.tom))) == "ann"
     wait(6s)
     sent_at = checkpoint().at
     ann.is_still_stuck()
@@ -198,7 +193,7 @@ test "saying that I'm still stuck begins a new stretch, and keeps my waiting tim
     queued_at = time_at(queue, "queue.1.queued_at")
     expect sent_at <= queued_at.ms() <= answered_at and (queued_at - asked_at).seconds() == 12
     expect room.queue() == "bo next, ann"
-    expect listing(room.tom.post("/visits", "")) == "bo"
+    expect listing(visit_by(room.tom)) == "bo"
   })
 }
 
@@ -234,20 +229,20 @@ test "visits go out of turn and in turn alternately, across assistants and resta
   with_room("5", room => {
     room.two_are_overdue_and_two_are_new()
     expect room.queue() == "bo, dee, ann overdue next, cy overdue"
-    toms = room.tom.post("/visits", "")
+    toms = visit_by(room.tom)
     expect listing(toms) == "ann, out of turn"
 
     kill()
     start([])
     expect room.uma.get("/visits").json_at("visits") == "[{toms.body}]"
     expect room.queue() == "bo next, dee, cy overdue"
-    umas = room.uma.post("/visits", "")
+    umas = visit_by(room.uma)
     expect listing(umas) == "bo"
 
     // It's the last to start that counts, and not the last to finish.
     expect listing(finish(room.uma, umas)) == "bo"
     expect listing(finish(room.tom, toms)) == "ann, out of turn"
-    (toms_next, umas_next) = (room.tom.post("/visits", ""), room.uma.post("/visits", ""))
+    (toms_next, umas_next) = (visit_by(room.tom), visit_by(room.uma))
     expect listing(toms_next) == "cy, out of turn" and listing(umas_next) == "dee"
 
     during = room.report()
@@ -264,11 +259,11 @@ test "neither a change of limit nor one of the clock lets two visits in a row go
     room.two_are_overdue_and_two_are_new()
     wait(5m)
     move_clock(-2m)
-    expect listing(finish(room.tom, room.tom.post("/visits", ""))) == "ann, out of turn"
+    expect listing(finish(room.tom, visit_by(room.tom))) == "ann, out of turn"
     for limit in ["null", "1"] { expect put_limit(room.ida, room.id, limit).status() == 200 }
     move_clock(-2m)
-    expect listing(room.tom.post("/visits", "")) == "bo"
-    expect listing(room.uma.post("/visits", "")) == "cy, out of turn"
+    expect listing(visit_by(room.tom)) == "bo"
+    expect listing(visit_by(room.uma)) == "cy, out of turn"
   })
 }
 
@@ -276,8 +271,7 @@ test "of two assistants who ask at once, just one goes out of turn" {
   with_room("5", room => {
     room.two_are_overdue_and_two_are_new()
     helpers = [room.tom, room.uma]
-    visits =
-      simulate(only: [], () => tasks.map_index(2, at => listing(helpers[at].post("/visits", ""))))
+    visits = simulate(only: [], () => tasks.map_index(2, at => listing(visit_by(helpers[at]))))
     expect visits.sorted() == ["ann, out of turn", "bo"]
   })
 }
@@ -292,7 +286,7 @@ fn Room.six_come_after_ann(self, private: Bool) {
 test "a visit that's out of turn lists its student first, and is filled in the usual order" {
   with_room("5", room => {
     room.six_come_after_ann(private: false)
-    visit = room.tom.post("/visits", "")
+    visit = visit_by(room.tom)
     expect listing(visit) == "ann s1 s2 s3 s4 s5, out of turn"
     expect room.queue() == "s6 next"
 
@@ -305,7 +299,7 @@ test "the student whom a visit is for gets an odd minute in their usual place" {
   (length, shares) = each((1, "[0,1,0]"), (2, "[1,1,0]"), (3, "[1,1,1]"))
   with_room("5", room => {
     (ann, cy) = (sends("ann", name_error), sends("cy", name_error))
-    first = room.tom.post("/visits", "")
+    first = visit_by(room.tom)
     wait(90s)
     expect finish(room.tom, first).json_at("shares") == "[1,1]"
     ann.is_still_stuck()
@@ -314,7 +308,7 @@ test "the student whom a visit is for gets an odd minute in their usual place" {
     _ = sends("bo", name_error)
 
     // The usual order is Bo, Ann, Cy.
-    second = room.tom.post("/visits", "")
+    second = visit_by(room.tom)
     expect listing(second) == "ann bo cy, out of turn"
     wait(3m)
     kill()
@@ -326,8 +320,8 @@ test "the student whom a visit is for gets an odd minute in their usual place" {
 test "a private student who is overdue is visited alone" {
   with_room("5", room => {
     room.six_come_after_ann(private: true)
-    expect listing(room.tom.post("/visits", "")) == "ann, out of turn"
-    expect listing(room.uma.post("/visits", "")) == "s1 s2 s3 s4 s5 s6"
+    expect listing(visit_by(room.tom)) == "ann, out of turn"
+    expect listing(visit_by(room.uma)) == "s1 s2 s3 s4 s5 s6"
   })
 }
 
@@ -340,9 +334,7 @@ fn Room.longest_waits(self) -> List<Int> {
   ([""] + lines).map(prefix => report.int_at("{prefix}longest_wait_seconds"))
 }
 
-fn Student.withdraws(self) {
-  expect @client.post("/tickets/{@ticket.text_at("id")}/withdraw", "").status() == 200
-}
+fn Student.withdraws(self) { expect withdraw(@client, @ticket).status() == 200 }
 
 test "a stretch ends with a visit, a withdrawal or the lab, and counts while it lasts" {
   with_room("null", room => {
@@ -372,7 +364,7 @@ test "time out of the queue isn't a wait, and a shorter stretch doesn't replace 
     ann = sends("ann", name_error)
     wait(3_800ms)
     for leaves in [false, true] {
-      visit = room.tom.post("/visits", "")
+      visit = visit_by(room.tom)
       wait(10s)
       expect room.longest_waits() == [3, 3]
       _ = finish(room.tom, visit)
