@@ -1,54 +1,14 @@
 // These tests run the real server, and add students to visits that are under way.
-import json
 import tasks
 import server/scenarios { Reply, TestClient, kill, start, wait }
+import ./room { Room, sends, Student, with_room }
 import ./samples { index_error, name_error, zero_error }
-import ./scene {
-  add, answer, assistant, finish, instructor, open_lab, seats, sign_up, visit_by, with_server,
-  withdraw,
-}
+import ./scene { add, finish, open_lab, put_limit, seats, visit_by }
 
 with scenarios
 
-data Room { id: Text, ida: TestClient, tom: TestClient, uma: TestClient }
-
-fn with_room(scene: fn(Room)) {
-  with_server(() => {
-    (ida, tom, uma) = (instructor(), assistant("tom"), assistant("uma"))
-    scene(Room { id: open_lab(ida), ida, tom, uma })
-  })
-}
-
-fn Room.report(self) -> Reply { @ida.get("/labs/{@id}/report") }
-
 // What staff can see of the queue and the visits.
 fn Room.overview(self) -> Text { @ida.get("/queue").body + @ida.get("/visits").body }
-
-data Student { client: TestClient, ticket: Reply }
-
-fn sends(
-  name: Str,
-  seat: Str,
-  error_text: Str,
-  exercise: Str = "1",
-  private: Bool = false,
-) -> Student {
-  client = sign_up(name)
-  body = json.object().put("seat", seat).put("exercise", exercise).put("error", error_text)
-  ticket = client.post("/tickets", body.put("private", private).finish())
-  expect ticket.status() == 201
-  Student { client, ticket }
-}
-
-fn Student.id(self) -> Text { @ticket.text_at("id") }
-
-fn Student.is_still_stuck(self) {
-  expect answer(@client, @ticket, unstuck: false).status() == 200
-}
-
-fn Student.withdraw(self) -> Reply { withdraw(@client, @ticket) }
-
-fn Room.visit_and_finish(self) { expect finish(@tom, visit_by(@tom)).status() == 200 }
 
 // Returns a visit's seats, as in "A1 B2", or a refusal, as in "409 visit_full".
 fn outcome(reply: Reply) -> Text {
@@ -60,8 +20,8 @@ fn outcome(reply: Reply) -> Text {
 
 test "a student with another problem joins the visit, leaves the queue and keeps their line" {
   with_room(room => {
-    _ = sends("ann", "A1", name_error)
-    bo = sends("bo", "B2", index_error, exercise: "2")
+    _ = sends("ann", name_error, seat: "A1", exercise: "1")
+    bo = sends("bo", index_error, seat: "B2", exercise: "2")
     visit = visit_by(room.tom)
     expect outcome(visit) == "A1"
     added = add(room.tom, visit, " b2 ")
@@ -91,9 +51,9 @@ test "a student with another problem joins the visit, leaves the queue and keeps
 
 test "the sixth member can be added, and a seventh can't" {
   with_room(room => {
-    for number in 1..=5 { _ = sends("s{number}", "S{number}", name_error) }
-    _ = sends("bo", "B2", index_error)
-    _ = sends("cy", "C3", zero_error)
+    for number in 1..=5 { _ = sends("s{number}", name_error, seat: "S{number}") }
+    _ = sends("bo", index_error, seat: "B2")
+    _ = sends("cy", zero_error, seat: "C3")
     visit = visit_by(room.tom)
     expect outcome(visit) == "S1 S2 S3 S4 S5"
     expect outcome(add(room.tom, visit, "B2")) == "S1 S2 S3 S4 S5 B2"
@@ -119,8 +79,8 @@ test "a seat is matched whole, without case or spaces at either end" {
   ]
   (sat_at, asked_for, is_match) = seats_sent[each(0..seats_sent.size)]
   with_room(room => {
-    _ = sends("ann", "A1", name_error)
-    _ = sends("bo", sat_at, index_error)
+    _ = sends("ann", name_error, seat: "A1")
+    _ = sends("bo", index_error, seat: sat_at)
     expect outcome(add(room.tom, visit_by(room.tom), asked_for))
       == if is_match { "A1 {sat_at}" } else { "409 nobody_waiting" }
   })
@@ -128,11 +88,11 @@ test "a seat is matched whole, without case or spaces at either end" {
 
 test "of the students at one seat, it's the first in the usual order" {
   with_room(room => {
-    bo = sends("bo", "B2", index_error)
+    bo = sends("bo", index_error, seat: "B2")
     room.visit_and_finish()
     bo.is_still_stuck()
-    _ = sends("ann", "A1", name_error)
-    cy = sends("cy", "B2", zero_error)
+    _ = sends("ann", name_error, seat: "A1")
+    cy = sends("cy", zero_error, seat: "B2")
     visit = visit_by(room.tom)
     expect outcome(visit) == "A1"
     expect add(room.tom, visit, "B2").text_at("tickets.1.id") == cy.id()
@@ -143,10 +103,10 @@ test "of the students at one seat, it's the first in the usual order" {
 
 test "a private student at a seat isn't passed over for the next one there" {
   with_room(room => {
-    _ = sends("ann", "A1", name_error)
-    bo = sends("bo", "B2", index_error)
-    pia = sends("pia", "B2", index_error, private: true)
-    cy = sends("cy", "B2", index_error)
+    _ = sends("ann", name_error, seat: "A1")
+    bo = sends("bo", index_error, seat: "B2")
+    pia = sends("pia", index_error, seat: "B2", private: true)
+    cy = sends("cy", index_error, seat: "B2")
     visit = visit_by(room.tom)
     expect add(room.tom, visit, "B2").text_at("tickets.1.id") == bo.id()
     expect outcome(add(room.tom, visit, "B2")) == "409 private_ticket"
@@ -159,11 +119,11 @@ test "a private student at a seat isn't passed over for the next one there" {
 
 test "those who join late share the whole visit, and get odd minutes in the order of adding" {
   with_room(room => {
-    _ = sends("ann", "A1", name_error)
+    _ = sends("ann", name_error, seat: "A1")
     visit = visit_by(room.tom)
     wait(7m)
-    bo = sends("bo", "B2", index_error)
-    _ = sends("cy", "C3", zero_error)
+    bo = sends("bo", index_error, seat: "B2")
+    _ = sends("cy", zero_error, seat: "C3")
     wait(3s)
     expect outcome(add(room.tom, visit, "C3")) == "A1 C3"
     expect outcome(add(room.ida, visit, "B2")) == "A1 C3 B2"
@@ -182,16 +142,16 @@ test "those who join late share the whole visit, and get odd minutes in the orde
 
 test "adding to a visit that's out of turn leaves the turns, and the odd minutes, as they were" {
   with_room(room => {
-    expect room.ida.put("/labs/{room.id}/wait-limit", `{"seconds":5}`).status() == 200
-    ann = sends("ann", "A1", name_error)
+    expect put_limit(room.ida, room.id, "5").status() == 200
+    ann = sends("ann", name_error, seat: "A1")
     room.visit_and_finish()
-    dee = sends("dee", "D4", "KeyboardInterrupt")
+    dee = sends("dee", "KeyboardInterrupt", seat: "D4")
     room.visit_and_finish()
     for student in [ann, dee] { student.is_still_stuck() }
     wait(6s)
-    _ = sends("bo", "B2", index_error)
-    _ = sends("cy", "C3", name_error)
-    _ = sends("eve", "E5", zero_error)
+    _ = sends("bo", index_error, seat: "B2")
+    _ = sends("cy", name_error, seat: "C3")
+    _ = sends("eve", zero_error, seat: "E5")
 
     toms = visit_by(room.tom)
     expect outcome(toms) == "A1 C3" and toms.json_at("out_of_turn") == "true"
@@ -212,9 +172,9 @@ test "adding to a visit that's out of turn leaves the turns, and the odd minutes
 
 test "as with finishing, only the open lab's visits are found" {
   with_room(room => {
-    _ = sends("ann", "A1", name_error)
+    _ = sends("ann", name_error, seat: "A1")
     visit = finish(room.tom, visit_by(room.tom))
-    bo = sends("bo", "B2", index_error)
+    bo = sends("bo", index_error, seat: "B2")
     expect room.ida.post("/labs/{room.id}/close", "").status() == 200
     expect outcome(add(room.tom, visit, "B2")) == "409 no_open_lab"
 
@@ -222,7 +182,7 @@ test "as with finishing, only the open lab's visits are found" {
     expect add(room.tom, visit, "B2").status() == 404
 
     // Bo's ticket ended with its lab.
-    _ = sends("cy", "C3", zero_error)
+    _ = sends("cy", zero_error, seat: "C3")
     expect outcome(add(room.tom, visit_by(room.tom), bo.ticket.text_at("seat")))
       == "409 nobody_waiting"
   })
@@ -230,9 +190,9 @@ test "as with finishing, only the open lab's visits are found" {
 
 test "a request to add that's refused changes nothing" {
   with_room(room => {
-    _ = sends("ann", "A1", name_error)
-    _ = sends("bo", "B2", index_error)
-    cy = sends("cy", "C3", zero_error)
+    _ = sends("ann", name_error, seat: "A1")
+    _ = sends("bo", index_error, seat: "B2")
+    cy = sends("cy", zero_error, seat: "C3")
     visit = visit_by(room.tom)
     expect outcome(visit) == "A1" and outcome(visit_by(room.uma)) == "B2"
     (before, queue) = (room.overview(), room.tom.get("/queue"))
@@ -273,8 +233,8 @@ test "a private student isn't added, and nobody is added to their visit" {
     (true, true, "private_visit"),
   )
   with_room(room => {
-    _ = sends("ann", "A1", name_error, private: ann_is_private)
-    _ = sends("bo", "B2", name_error, private: bo_is_private)
+    _ = sends("ann", name_error, seat: "A1", private: ann_is_private)
+    _ = sends("bo", name_error, seat: "B2", private: bo_is_private)
     visit = visit_by(room.tom)
     before = room.overview()
     for helper in [room.tom, room.ida] {
@@ -291,9 +251,9 @@ test "a private student isn't added, and nobody is added to their visit" {
 
 // Tom is with Ann and Uma with Cy, and Bo is waiting. Returns Bo and the two visits.
 fn Room.bo_is_left_over(self) -> (Student, Reply, Reply) {
-  _ = sends("ann", "A1", name_error)
-  _ = sends("cy", "C3", zero_error)
-  (sends("bo", "B2", index_error), visit_by(@tom), visit_by(@uma))
+  _ = sends("ann", name_error, seat: "A1")
+  _ = sends("cy", zero_error, seat: "C3")
+  (sends("bo", index_error, seat: "B2"), visit_by(@tom), visit_by(@uma))
 }
 
 test "whoever goes for a waiting student at the same time, just one of them succeeds" {
@@ -336,7 +296,7 @@ test "whatever fails, a student is in the visit or in the queue, and a retry add
   set_time_limit(120s)
   with_room(room => {
     (_, toms, _) = room.bo_is_left_over()
-    _ = sends("dee", "B2", index_error)
+    _ = sends("dee", index_error, seat: "B2")
     retrying = room.tom.with_header("idempotency-key", "add")
     first_try = simulate(() => add(retrying, toms, "B2"))
 

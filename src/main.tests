@@ -8,8 +8,8 @@ import server/scenarios { Reply, TestClient, anonymous, kill, start, wait }
 import server/two_worlds
 import ./model { desk_count, Model, student_count }
 import ./scene {
-  add, answer, ask, assistant, enter, finish, instructor, log_in, open_lab, seats, sign_up,
-  visit_by, with_lab, with_server, withdraw,
+  add, answer, ask, assistant, enter, finish, instructor, log_in, open_lab, put_limit, seats,
+  sign_up, visit_by, with_lab, with_server, withdraw,
 }
 
 with scenarios
@@ -825,8 +825,7 @@ test "a busy lab goes as the plain model says" (seed: u64) {
       // A limit ends in half a minute, so the milliseconds that requests take don't matter.
       if rng.below(12) == 0 {
         expected.limit_seconds = if rng.below(4) == 0 { none } else { 30 + 60 * rng.below(5) }
-        body = `{"seconds":` + json.encode(expected.limit_seconds) + "}"
-        expect ida.put("/labs/{lab}/wait-limit", body).status() == 200
+        expect put_limit(ida, lab, json.encode(expected.limit_seconds)).status() == 200
       }
 
       if rng.below(4) == 0 {
@@ -990,7 +989,7 @@ fn pry(outsider: TestClient, ticket: Reply) {
   expect outsider.delete("/assistants/tom").status() == 403
   lab = instructor().get("/labs").text_at("labs.0.id")
   expect outsider.post("/labs/{lab}/close", "").status() == 403
-  expect outsider.put("/labs/{lab}/wait-limit", `{"seconds":1}`).status() == 403
+  expect put_limit(outsider, lab, "1").status() == 403
 }
 
 // Ann asks first, so she leads the group, and Bo's ticket is filed under her problem.

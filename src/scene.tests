@@ -49,13 +49,23 @@ pub fn open_lab(ida: TestClient, title: Str = "Week 1") -> Text {
   ida.post("/labs", json.object().put("title", title).finish()).text_at("id")
 }
 
+// `seconds` is JSON, here and below.
+pub fn open_with_limit(ida: TestClient, seconds: Str) -> Reply {
+  ida.post("/labs", `{"title":"Week 1","wait_limit_seconds":` + seconds + "}")
+}
+
+pub fn put_limit(client: TestClient, lab: Str, seconds: Str) -> Reply {
+  client.put("/labs/{lab}/wait-limit", `{"seconds":` + seconds + "}")
+}
+
 pub fn ask(
   student: TestClient,
   seat: Str,
   error_text: Str = name_error,
   private: Bool = false,
+  exercise: Str = "3",
 ) -> Reply {
-  body = json.object().put("seat", seat).put("exercise", "3").put("error", error_text)
+  body = json.object().put("seat", seat).put("exercise", exercise).put("error", error_text)
   student.post("/tickets", body.put("private", private).finish())
 }
 

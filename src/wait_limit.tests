@@ -2,22 +2,14 @@
 import json
 import tasks
 import server/scenarios { Reply, TestClient, anonymous, checkpoint, kill, move_clock, start, wait }
+import ./room { Room, sends, with_room }
 import ./samples { index_error, name_error, zero_error }
 import ./scene {
-  answer, ask, assistant, finish, instructor, open_lab, seats, sign_up, visit_by, with_server,
-  withdraw,
+  assistant, finish, instructor, open_lab, open_with_limit, put_limit, seats, sign_up, visit_by,
+  with_server,
 }
 
 with scenarios
-
-// `seconds` is JSON, here and below.
-fn open_with_limit(ida: TestClient, seconds: Str) -> Reply {
-  ida.post("/labs", `{"title":"Week 1","wait_limit_seconds":` + seconds + "}")
-}
-
-fn put_limit(client: TestClient, lab: Str, seconds: Str) -> Reply {
-  client.put("/labs/{lab}/wait-limit", `{"seconds":` + seconds + "}")
-}
 
 fn listed_limit(ida: TestClient) -> Text { ida.get("/labs").json_at("labs.0.wait_limit_seconds") }
 
@@ -107,34 +99,9 @@ test "only an instructor changes a limit, and only that of the open lab" {
 
 // ## Who is overdue
 
-data Room { id: Text, ida: TestClient, tom: TestClient, uma: TestClient }
-
-fn with_room(seconds: Str, scene: fn(Room)) {
-  with_server(() => {
-    (ida, tom, uma) = (instructor(), assistant("tom"), assistant("uma"))
-    scene(Room { id: open_with_limit(ida, seconds).text_at("id"), ida, tom, uma })
-  })
-}
-
-data Student { client: TestClient, ticket: Reply }
-
-// A student's seat is their name.
-fn sends(name: Str, error_text: Str, private: Bool = false) -> Student {
-  client = sign_up(name)
-  ticket = ask(client, name, error_text, private)
-  expect ticket.status() == 201
-  Student { client, ticket }
-}
-
-fn Student.is_still_stuck(self) {
-  expect answer(@client, @ticket, unstuck: false).status() == 200
-}
-
-fn Room.visit_and_finish(self) { expect finish(@tom, visit_by(@tom)).status() == 200 }
-
 // She has had a minute of help, and is in the queue again.
 fn Room.ann_is_back(self, private: Bool = false) {
-  ann = sends("ann", name_error, private)
+  ann = sends("ann", name_error, private: private)
   @visit_and_finish()
   ann.is_still_stuck()
 }
@@ -157,8 +124,6 @@ fn listing(visit: Reply) -> Text {
   seats(visit, "tickets") + if is_true(visit, "out_of_turn") { ", out of turn" } else { "" }
 }
 
-fn Room.report(self) -> Reply { @ida.get("/labs/{@id}/report") }
-
 fn is_true(reply: Reply, path: Str) -> Bool { json.decode<Bool>(reply.json_at(path)) }
 
 fn time_at(reply: Reply, path: Str) -> Moment { json.decode<Moment>(reply.json_at(path)) }
@@ -175,7 +140,7 @@ test "a student is overdue once they've been back in the queue for as long as th
 }
 
 test "saying that I'm still stuck begins a new stretch, and keeps my waiting time" {
-  with_room("5", room => {
+  with_room(limit: "5", room => {
     ann = sends("ann", name_error)
     asked_at = time_at(ann.ticket, "waiting_since")
     wait(6s)
@@ -198,7 +163,7 @@ test "saying that I'm still stuck begins a new stretch, and keeps my waiting tim
 }
 
 test "a change of limit applies at once to those who are waiting" {
-  with_room("null", room => {
+  with_room(room => {
     room.ann_is_back()
     wait(6s)
     _ = sends("bo", index_error)
@@ -226,7 +191,7 @@ fn Room.two_are_overdue_and_two_are_new(self) {
 }
 
 test "visits go out of turn and in turn alternately, across assistants and restarts" {
-  with_room("5", room => {
+  with_room(limit: "5", room => {
     room.two_are_overdue_and_two_are_new()
     expect room.queue() == "bo, dee, ann overdue next, cy overdue"
     toms = visit_by(room.tom)
@@ -255,7 +220,7 @@ test "visits go out of turn and in turn alternately, across assistants and resta
 }
 
 test "neither a change of limit nor one of the clock lets two visits in a row go out of turn" {
-  with_room("5", room => {
+  with_room(limit: "5", room => {
     room.two_are_overdue_and_two_are_new()
     wait(5m)
     move_clock(-2m)
@@ -268,7 +233,7 @@ test "neither a change of limit nor one of the clock lets two visits in a row go
 }
 
 test "of two assistants who ask at once, just one goes out of turn" {
-  with_room("5", room => {
+  with_room(limit: "5", room => {
     room.two_are_overdue_and_two_are_new()
     helpers = [room.tom, room.uma]
     visits = simulate(only: [], () => tasks.map_index(2, at => listing(visit_by(helpers[at]))))
@@ -284,7 +249,7 @@ fn Room.six_come_after_ann(self, private: Bool) {
 }
 
 test "a visit that's out of turn lists its student first, and is filled in the usual order" {
-  with_room("5", room => {
+  with_room(limit: "5", room => {
     room.six_come_after_ann(private: false)
     visit = visit_by(room.tom)
     expect listing(visit) == "ann s1 s2 s3 s4 s5, out of turn"
@@ -297,7 +262,7 @@ test "a visit that's out of turn lists its student first, and is filled in the u
 
 test "the student whom a visit is for gets an odd minute in their usual place" {
   (length, shares) = each((1, "[0,1,0]"), (2, "[1,1,0]"), (3, "[1,1,1]"))
-  with_room("5", room => {
+  with_room(limit: "5", room => {
     (ann, cy) = (sends("ann", name_error), sends("cy", name_error))
     first = visit_by(room.tom)
     wait(90s)
@@ -318,7 +283,7 @@ test "the student whom a visit is for gets an odd minute in their usual place" {
 }
 
 test "a private student who is overdue is visited alone" {
-  with_room("5", room => {
+  with_room(limit: "5", room => {
     room.six_come_after_ann(private: true)
     expect listing(visit_by(room.tom)) == "ann, out of turn"
     expect listing(visit_by(room.uma)) == "s1 s2 s3 s4 s5 s6"
@@ -334,10 +299,8 @@ fn Room.longest_waits(self) -> List<Int> {
   ([""] + lines).map(prefix => report.int_at("{prefix}longest_wait_seconds"))
 }
 
-fn Student.withdraws(self) { expect withdraw(@client, @ticket).status() == 200 }
-
 test "a stretch ends with a visit, a withdrawal or the lab, and counts while it lasts" {
-  with_room("null", room => {
+  with_room(room => {
     expect room.longest_waits() == [0]
     ann = sends("ann", name_error)
     wait(2s)
@@ -345,7 +308,7 @@ test "a stretch ends with a visit, a withdrawal or the lab, and counts while it 
     expect room.longest_waits() == [2, 2]
     ann.is_still_stuck()
     wait(4s)
-    ann.withdraws()
+    expect ann.withdraw().status() == 200
     _ = sends("bo", index_error)
     wait(3s)
     expect room.longest_waits() == [4, 4, 3]
@@ -360,7 +323,7 @@ test "a stretch ends with a visit, a withdrawal or the lab, and counts while it 
 }
 
 test "time out of the queue isn't a wait, and a shorter stretch doesn't replace a longer one" {
-  with_room("null", room => {
+  with_room(room => {
     ann = sends("ann", name_error)
     wait(3_800ms)
     for leaves in [false, true] {
@@ -369,7 +332,7 @@ test "time out of the queue isn't a wait, and a shorter stretch doesn't replace 
       expect room.longest_waits() == [3, 3]
       _ = finish(room.tom, visit)
       wait(10s)
-      if leaves { ann.withdraws() } else { ann.is_still_stuck() }
+      if leaves { expect ann.withdraw().status() == 200 } else { ann.is_still_stuck() }
       wait(2s)
       expect room.longest_waits() == [3, 3]
     }
@@ -377,7 +340,7 @@ test "time out of the queue isn't a wait, and a shorter stretch doesn't replace 
 }
 
 test "if the clock is set back, no wait is negative" {
-  with_room("5", room => {
+  with_room(limit: "5", room => {
     _ = sends("ann", name_error)
     move_clock(-1h)
     expect room.queue() == "ann next" and room.longest_waits() == [0, 0]
