@@ -6,8 +6,8 @@ import server/access_test { Customer }
 import server/request_search
 import server/scenarios { Reply, TestClient, anonymous, kill, start, wait }
 import server/two_worlds
-import ./model { desk_count, Model, student_count }
-import ./scene {
+import ./scenes/model { desk_count, Model, student_count }
+import ./scenes/scene {
   add, answer, ask, assistant, enter, finish, instructor, log_in, open_lab, put_limit, seats,
   sign_up, visit_by, with_lab, with_server, withdraw,
 }

@@ -2,8 +2,8 @@
 // simulated network, disk and clock.
 import json
 import server/scenarios { Reply, TestClient, anonymous, as_user }
-import ./main
-import ./samples { name_error }
+import ../main
+import ../samples { name_error }
 
 // ## The server
 

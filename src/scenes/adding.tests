@@ -2,7 +2,7 @@
 import tasks
 import server/scenarios { Reply, TestClient, kill, start, wait }
 import ./room { Room, sends, Student, with_room }
-import ./samples { index_error, name_error, zero_error }
+import ../samples { index_error, name_error, zero_error }
 import ./scene { add, finish, open_lab, put_limit, seats, visit_by }
 
 with scenarios

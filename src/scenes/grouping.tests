@@ -1,6 +1,6 @@
 // These tests run the real server, and see whom it groups for what they pasted.
 import server/scenarios
-import ./samples { index_error, name_error, unused_warning, zero_error }
+import ../samples { index_error, name_error, unused_warning, zero_error }
 import ./scene { ask, finish, instructor, open_lab, seats, sign_up, visit_by, with_server }
 
 with scenarios
