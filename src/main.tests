@@ -8,122 +8,11 @@ import server/scenarios { Reply, TestClient, anonymous, kill, start, wait }
 import server/two_worlds
 import ./scenes/model { desk_count, Model, student_count }
 import ./scenes/scene {
-  add, answer, ask, assistant, enter, finish, instructor, log_in, open_lab, put_limit, seats,
+  add, answer, ask, assistant, finish, instructor, log_in, open_lab, put_class, put_limit, seats,
   sign_up, visit_by, with_lab, with_server, withdraw,
 }
 
 with scenarios
-
-// ## Labs
-
-test "only an instructor opens a lab, and only one is open at a time" {
-  with_server(() => {
-    (ida, body) = (instructor(), `{"title":"Week 2"}`)
-    expect anonymous().post("/labs", body).status() == 401
-    expect sign_up("ann").post("/labs", body).status() == 403
-    expect ida.post("/labs", `{"title":" "}`).status() == 400
-    _ = open_lab(ida)
-
-    kill()
-    start([])
-    expect ida.post("/labs", body).status() == 409
-  })
-}
-
-test "a lab closes once, and then another can open" {
-  with_server(() => {
-    ida = instructor()
-    first = open_lab(ida)
-    for other in [sign_up("ann"), assistant("tom")] {
-      expect other.post("/labs/{first}/close", "").status() == 403
-    }
-
-    expect ida.post("/labs/{first}/close", "").status() == 200
-    second = open_lab(ida, "Week 2")
-    expect ida.post("/labs/{first}/close", "").text_at("error") == "lab_closed"
-    expect ida.post("/labs/unknown/close", "").status() == 404
-
-    labs = ida.get("/labs")
-    expect labs.text_at("labs.0.id") == second and labs.json_at("labs.0.closed_at") == "null"
-    expect labs.text_at("labs.1.id") == first and labs.json_at("labs.1.closed_at") != "null"
-  })
-}
-
-// ## Accounts
-
-test "a form signs up and logs in, as JSON does" {
-  with_server(() => {
-    for route in ["/join", "/login"] {
-      reply = anonymous().post(route, "name=ann&password=a+long+password", :form)
-      expect anonymous().with_login(reply).get("/tickets").status() == 200
-    }
-  })
-}
-
-test "logging out ends that session alone" {
-  with_lab(() => {
-    (at_home, in_lab) = (sign_up("ann"), log_in("ann"))
-    _ = ask(in_lab, "A1")
-    expect in_lab.post("/logout", "").status() == 204
-    expect in_lab.get("/tickets").status() == 401
-    expect at_home.get("/tickets").int_at("tickets.size") == 1
-  })
-}
-
-test "only an instructor appoints an assistant, who doesn't become an instructor" {
-  with_server(() => {
-    (ida, tom) = (instructor(), sign_up("tom"))
-    expect tom.put("/assistants/tom", "").status() == 403
-    expect ida.put("/assistants/nobody", "").status() == 404
-    expect ida.put("/assistants/tom", "").status() == 204
-    expect tom.get("/labs").status() == 403
-    expect enter("/login", "tom").int_at("role") == 1
-
-    expect ida.delete("/assistants/tom").status() == 204
-    expect enter("/login", "tom").int_at("role") == 0
-    expect ida.delete("/assistants/ida").status() == 403
-  })
-}
-
-test "someone whose name has an @ is appointed and dismissed" {
-  with_lab(() => {
-    (ida, tom) = (instructor(), sign_up("tom@uni.example"))
-    expect tom.get("/queue").status() == 403
-    expect ida.put("/assistants/tom@uni.example", "").status() == 204
-    expect tom.get("/queue").status() == 200
-
-    kill()
-    start([])
-    expect tom.get("/queue").status() == 200
-    expect ida.delete("/assistants/TOM%40uni.example").status() == 204
-    expect tom.get("/queue").status() == 403
-    expect ida.put("/assistants/nobody@uni.example", "").status() == 404
-  })
-}
-
-// These mean something in an address or a path.
-const name_parts: List<Text> = [
-  "a", "É", "@", "b@c.de", ".", "/", "\\", "%2F", "+", " ", "?", "#", ";", ":",
-]
-
-type NamePicks = List<u8> where 1 <= it.size <= 5
-
-test "anyone who can log in can be appointed and dismissed under that name" (picks: NamePicks) {
-  drawn = picks.map(pick => name_parts[Int(pick) % name_parts.size][..]).join("")
-  with_lab(() => {
-    ida = instructor()
-    for name in [copy drawn, "x{drawn}x", "x{drawn}@uni.example"] {
-      _ = enter("/join", name)
-      login = enter("/login", name)
-      route = "/assistants/{name.percent_encode()}"
-      if login.status() != 200 { continue }
-
-      member = anonymous().with_login(login)
-      expect ida.put(route, "").status() == 204 and member.get("/queue").status() == 200
-      expect ida.delete(route).status() == 204 and member.get("/queue").status() == 403
-    }
-  })
-}
 
 // ## Tickets
 
@@ -418,128 +307,6 @@ test "help in an earlier lab doesn't count" {
   })
 }
 
-// ## Options in the wrong place
-
-// A ticket's body, without its closing brace.
-const ticket_fields = `{"seat":"A1","exercise":"1","error":"KeyError: 'ann'"`
-
-fn is_refusal_of(reply: Reply, option: Str) -> Bool {
-  reply.status() == 400 and reply.text_at("message").contains(option)
-}
-
-test "asking for private help in the query is refused, and in the body it's granted" {
-  with_lab(() => {
-    (tom, ann, bo) = (assistant("tom"), sign_up("ann"), sign_up("bo"))
-    expect is_refusal_of(ann.post("/tickets?private=true", ticket_fields + "}"), "private")
-    expect ann.get("/tickets").int_at("tickets.size") == 0
-    expect tom.get("/queue").int_at("queue.size") == 0
-
-    anns = ann.post("/tickets", ticket_fields + `,"private":true}`)
-    expect anns.status() == 201 and bo.post("/tickets", ticket_fields + "}").status() == 201
-    visit = visit_by(tom)
-    expect visit.int_at("tickets.size") == 1 and visit.text_at("tickets.0.id") == anns.text_at("id")
-  })
-}
-
-test "a visit doesn't finish if its minutes are misplaced or misspelled" {
-  with_lab(() => {
-    (tom, ann) = (assistant("tom"), sign_up("ann"))
-    _ = ask(ann, "A1")
-    visit = visit_by(tom)
-    expect is_refusal_of(finish(tom, visit, body: `{"minutes": 0}`), "minutes")
-    expect is_refusal_of(finish(tom, visit, "?minute=0"), "minute")
-    expect is_refusal_of(finish(tom, visit, "?minutes=0&note=x"), "note")
-    expect tom.get("/visits").int_at("visits.size") == 1
-    tickets = ann.get("/tickets")
-    expect tickets.text_at("tickets.0.status") == "being_helped"
-    expect tickets.int_at("tickets.0.minutes") == 0
-
-    finished = finish(tom, visit, "?minutes=0", "\{}")
-    expect finished.status() == 200
-    expect finished.int_at("minutes") == 0 and finished.json_at("shares") == "[0]"
-  })
-}
-
-// Ways to write an option's name, of which only the first is right everywhere.
-fn spellings(name: Str) -> List<Text> {
-  escaped = "%{Int(name[0]).hex(2)}{name[1..]}"
-  [name, escaped, name.upper_ascii(), name[..name.size - 1], "{name}[]", "is_{name}", ""]
-}
-
-// Ways to send an option, as a query and a body. `open_body` is the JSON that the route needs,
-// without its closing brace.
-fn placements(open_body: Str, name: Str, value: Str) -> List<(Text, Text)> {
-  comma = if open_body == "\{" { "" } else { "," }
-  all: List<(Text, Text)> = [
-    ("?{name}={value}", "{open_body}}"),
-    ("?&{name}={value}&", "{open_body}}"),
-    ("?{name}", "{open_body}}"),
-    ("?a=b;{name}={value}", "{open_body}}"),
-    ("", "{open_body}{comma}\"{name}\":{value}}"),
-    ("", "{open_body}{comma}\"options\":\{\"{name}\":{value}}}"),
-    ("", "{name}={value}"),
-    ("", value),
-  ]
-  all.filter(((query, _)) => query != "?")
-}
-
-test "an empty query has no option to refuse" {
-  with_lab(() => {
-    ida = instructor()
-    expect sign_up("ann").post("/tickets?", ticket_fields + "}").status() == 201
-    expect finish(ida, visit_by(ida), "?", "\{ }\n").status() == 200
-  })
-}
-
-test "however I ask for a private ticket, I get one or am refused" {
-  with_lab(() => {
-    ann = sign_up("ann")
-    for name in spellings("private") {
-      for (query, body) in placements(ticket_fields, name, "true") {
-        before = ann.get("/tickets").body
-        reply = ann.post("/tickets{query}", body)
-        if reply.status() == 400 {
-          expect ann.get("/tickets").body == before
-        } else {
-          expect reply.status() == 201 and reply.json_at("private") == "true"
-          expect withdraw(ann, reply).status() == 200
-        }
-      }
-    }
-  })
-}
-
-test "if I ask for private help as I say that I'm still stuck, I'm refused" {
-  with_lab(() => {
-    (ida, ann) = (instructor(), sign_up("ann"))
-    path = "/tickets/{ask(ann, "A1").text_at("id")}/answer"
-    _ = finish(ida, visit_by(ida))
-    expect is_refusal_of(ann.post("{path}?private=true", `{"unstuck":false}`), "private")
-    expect is_refusal_of(ann.post(path, `{"unstuck":false,"private":true}`), "private")
-    expect ann.get("/tickets").text_at("tickets.0.status") == "visited"
-  })
-}
-
-test "however I give a visit's length, that's what it charges, or it stays under way" {
-  with_lab(() => {
-    (tom, ann) = (assistant("tom"), sign_up("ann"))
-    ticket = ask(ann, "A1")
-    var visit = visit_by(tom)
-    for name in spellings("minutes") {
-      for (query, body) in placements("\{", name, "0") {
-        reply = finish(tom, visit, query, body)
-        if reply.status() == 400 {
-          expect tom.get("/visits").json_at("visits") == "[{visit.body}]"
-        } else {
-          expect reply.status() == 200 and reply.int_at("minutes") == 0
-          _ = answer(ann, ticket, unstuck: false)
-          visit = visit_by(tom)
-        }
-      }
-    }
-  })
-}
-
 // ## The report
 
 test "the report ranks a lab's problems by their minutes, and outlasts the lab" {
@@ -600,180 +367,6 @@ test "an error with no words left is in nobody's group, and has its own line in 
     for name in ["ann", "bo"] { expect ask(sign_up(name), name, "42").status() == 201 }
     expect seats(visit_by(ida), "tickets") == "ann"
     expect ida.get("/labs/{lab}/report").int_at("problems.size") == 2
-  })
-}
-
-// ## The class list
-
-fn put_class(client: TestClient, names: [Text]) -> Reply {
-  client.put("/class", json.object().put("names", names).finish())
-}
-
-fn class_of(ida: TestClient) -> List<Text>? {
-  json.decode<List<Text>?>(ida.get("/class").json_at("names"))
-}
-
-fn numbered_names(count: Size) -> List<Text> { List.filled_by(count, at => "student{at}") }
-
-test "only an instructor reads, replaces or removes the class list" {
-  with_server(() => {
-    (ida, tom, ann) = (instructor(), assistant("tom"), sign_up("ann"))
-    expect ida.get("/class").body == `{"names":null}`
-    expect ida.delete("/class").status() == 204
-    expect put_class(ida, ["Ann", "dee", "ann"]).status() == 204
-    for other in [tom, ann] {
-      expect other.get("/class").status() == 403 and other.delete("/class").status() == 403
-      expect put_class(other, ["tom"]).status() == 403
-    }
-
-    expect ida.get("/class").body == `{"names":["Ann","dee"]}`
-    expect put_class(ida, []).status() == 204 and ida.get("/class").body == `{"names":[]}`
-    expect ida.delete("/class").status() == 204 and class_of(ida) is none
-  })
-}
-
-test "a class list that's refused leaves the old one" {
-  with_server(() => {
-    ida = instructor()
-    expect put_class(ida, ["ann"]).status() == 204
-    expect put_class(ida, numbered_names(1_001)).status() == 400
-    expect is_refusal_of(put_class(ida, ["bo", ""]), "names[1]: isn't a valid name")
-    for body in ["", "\{}", `{"names":null}`, `{"names":[1]}`, `{"names":[],"name":"bo"}`] {
-      expect ida.put("/class", body).status() == 400
-    }
-
-    expect is_refusal_of(ida.put("/class?add=true", `{"names":["bo"]}`), "add")
-    expect is_refusal_of(ida.delete("/class?name=ann"), "name")
-    expect is_refusal_of(ida.call("DELETE", "/class", `{"names":["ann"]}`), "names")
-    expect ida.get("/class").body == `{"names":["ann"]}`
-  })
-}
-
-test "a class list takes 1,000 of the longest names, and a repeat isn't counted" {
-  with_server(() => {
-    (ida, names) = (instructor(), numbered_names(1_000).map(name => name.pad_end(64, 'x')))
-    expect put_class(ida, names + [names[0].upper_ascii()]).status() == 204
-    expect class_of(ida) == names
-  })
-}
-
-test "a name may be listed just if someone could sign up with it, and listing it doesn't take it" {
-  odd = [
-    "",
-    " ida",
-    "a b",
-    "a/b",
-    "..",
-    "...",
-    "a;.",
-    "key:a",
-    "a@b.c",
-    "a\tb",
-    "a\u{200b}b",
-    "a\0",
-  ]
-  with_server(() => {
-    ida = instructor()
-    for name in odd.map(name => copy name) + ["é".repeat(32), "é".repeat(33)] {
-      statuses = (put_class(ida, [name]).status(), enter("/join", name).status())
-      expect statuses is (204, 200) | (400, 400)
-    }
-  })
-}
-
-// Each has two spellings, and whether they're one name at login.
-const alike_names: List<(Text, Text, Bool)> = [
-  ("Ann", "aNN", true),
-  ("josé", "JOSE\u{301}", true),
-  ("ΟΔΟΣ", "οδος", true),
-  ("می\u{200c}روم", "میروم", true),
-  ("bo@example.com", "Bo@Example.com", true),
-  ("strauss", "strauß", false),
-  ("ipek", "İpek", false),
-  ("sam", "ſam", false),
-  ("kim", "\u{212a}im", false),
-]
-
-test "listed names are compared as they are at login, both to admit and to find repeats" {
-  with_lab(() => {
-    ida = instructor()
-    for (one, other, are_same) in alike_names {
-      expect put_class(ida, [one, other]).status() == 204
-      expect class_of(ida)?.size == if are_same { 1 } else { 2 }
-      student = sign_up(other)
-      expect enter("/login", one).status() == if are_same { 200 } else { 401 }
-      expect put_class(ida, [one]).status() == 204
-      expect ask(student, "A1").status() == if are_same { 201 } else { 403 }
-    }
-  })
-}
-
-fn is_kept_out(client: TestClient) -> Bool {
-  reply = ask(client, "A1")
-  reply.status() == 403 and reply.text_at("error") == "not_on_class_list"
-}
-
-test "only those on the class list may ask, even if they sign up later, and staff are no exception" {
-  with_lab(() => {
-    (ida, tom, ann, bo) = (instructor(), assistant("tom"), sign_up("ann"), sign_up("bo"))
-    expect put_class(ida, ["Ann", "dee", "ann"]).status() == 204
-    expect ask(ann, "A1").status() == 201
-    expect is_kept_out(bo) and is_kept_out(tom) and is_kept_out(ida)
-    expect ask(bo, " ").status() == 400
-    expect ask(sign_up("dee"), "D4").status() == 201
-    expect seats(tom.get("/queue"), "queue") == "A1 D4"
-  })
-}
-
-test "a student who is taken off the class list keeps their ticket, and can't make another" {
-  with_lab(() => {
-    (ida, tom, ann, bo) = (instructor(), assistant("tom"), sign_up("ann"), sign_up("bo"))
-    (_, bos) = (ask(ann, "A1"), ask(bo, "B2"))
-    expect seats(finish(tom, visit_by(tom)), "tickets") == "A1 B2"
-    expect put_class(ida, ["ann"]).status() == 204
-
-    answered = answer(bo, bos, unstuck: false)
-    expect answered.text_at("status") == "waiting"
-    expect answered.text_at("waiting_since") == bos.text_at("waiting_since")
-    expect is_kept_out(bo)
-    expect seats(finish(tom, visit_by(tom)), "tickets") == "B2"
-    expect withdraw(bo, bos).status() == 200
-    expect is_kept_out(bo)
-    expect ida.delete("/class").status() == 204
-    expect ask(bo, "B2").status() == 201
-  })
-}
-
-test "the class list lasts across labs and restarts, and counts even if it's empty" {
-  with_server(() => {
-    (ida, ann, cy) = (instructor(), sign_up("ann"), sign_up("cy"))
-    lab = open_lab(ida)
-    expect put_class(ida, ["ann"]).status() == 204
-    expect ida.post("/labs/{lab}/close", "").status() == 200
-    expect is_kept_out(cy) and ask(ann, "A1").text_at("error") == "no_open_lab"
-
-    kill()
-    start([])
-    _ = open_lab(ida)
-    expect ida.get("/class").body == `{"names":["ann"]}` and is_kept_out(cy)
-    expect put_class(ida, []).status() == 204
-    expect is_kept_out(ann)
-  })
-}
-
-test "a student who asks as the list changes either gets a ticket or is kept out" {
-  with_lab(() => {
-    (ida, bo) = (instructor(), sign_up("bo"))
-    statuses = simulate(only: [], () => tasks.map_index(3, at => match at {
-      0 => put_class(ida, ["ann", "dee"]).status()
-      1 => ask(bo, "B2").status()
-      else => enter("/join", "dee").status()
-    }))
-
-    expect statuses == [204, 201, 200] or statuses == [204, 403, 200]
-    expect ida.get("/queue").int_at("queue.size") == if statuses[1] == 201 { 1 } else { 0 }
-    expect is_kept_out(bo)
-    expect ask(log_in("dee"), "D4").status() == 201
   })
 }
 

@@ -1,8 +1,8 @@
 // These tests run the real server, and add students to visits that are under way.
 import tasks
 import server/scenarios { Reply, TestClient, kill, start, wait }
-import ./room { Room, sends, Student, with_room }
 import ../samples { index_error, name_error, zero_error }
+import ./room { Room, sends, Student, with_room }
 import ./scene { add, finish, open_lab, put_limit, seats, visit_by }
 
 with scenarios

@@ -58,6 +58,10 @@ pub fn put_limit(client: TestClient, lab: Str, seconds: Str) -> Reply {
   client.put("/labs/{lab}/wait-limit", `{"seconds":` + seconds + "}")
 }
 
+pub fn put_class(client: TestClient, names: [Text]) -> Reply {
+  client.put("/class", json.object().put("names", names).finish())
+}
+
 pub fn ask(
   student: TestClient,
   seat: Str,
@@ -93,4 +97,8 @@ pub fn finish(helper: TestClient, visit: Reply, query: Str = "", body: Str = "")
 // Returns the seats in one of a reply's lists, as in "A1 B2".
 pub fn seats(reply: Reply, list: Str) -> Text {
   List.filled_by(reply.int_at("{list}.size"), at => reply.text_at("{list}.{at}.seat")).join(" ")
+}
+
+pub fn is_refusal_of(reply: Reply, option: Str) -> Bool {
+  reply.status() == 400 and reply.text_at("message").contains(option)
 }

@@ -2,8 +2,8 @@
 import json
 import tasks
 import server/scenarios { Reply, TestClient, anonymous, checkpoint, kill, move_clock, start, wait }
-import ./room { Room, sends, with_room }
 import ../samples { index_error, name_error, zero_error }
+import ./room { Room, sends, with_room }
 import ./scene {
   assistant, finish, instructor, open_lab, open_with_limit, put_limit, seats, sign_up, visit_by,
   with_server,
