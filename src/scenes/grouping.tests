@@ -1,7 +1,9 @@
 // These tests run the real server, and see whom it groups for what they pasted.
 import server/scenarios
 import ../samples { index_error, name_error, unused_warning, zero_error }
-import ./scene { ask, finish, instructor, open_lab, seats, sign_up, visit_by, with_server }
+import ./scene {
+  ask, assistant, finish, instructor, open_lab, seats, sign_up, visit_by, with_lab, with_server,
+}
 
 with scenarios
 
@@ -26,6 +28,72 @@ fn expect_visits(texts: [Text], expected: Str) {
 
     expect groups.join(", ") == expected
     expect ida.get("/labs/{lab}/report").int_at("problems.size") == groups.size
+  })
+}
+
+// ## A tool's own output
+
+test "students whose unit tests fail for different reasons are helped and reported apart" {
+  with_server(() => {
+    ida = instructor()
+    lab = open_lab(ida)
+    heading = """
+      ERROR: test_mean (__main__.MeanTest.test_mean)
+      ----------------------------------------------------------------------
+      Traceback (most recent call last):
+        File "/home/ann/lab/mean.py", line 4, in test_mean
+          self.assertEqual(total / count, 2)
+      """
+    _ = ask(sign_up("ann"), "A1", "{heading}\nZeroDivisionError: division by zero")
+    _ = ask(sign_up("bo"), "B2", "{heading}\nNameError: name 'total' is not defined")
+    _ = ask(sign_up("cy"), "C3", "ZeroDivisionError: division by zero")
+    expect seats(visit_by(ida), "tickets") == "A1 C3"
+
+    report = ida.get("/labs/{lab}/report")
+    expect report.text_at("problems.0.problem") == "ZeroDivisionError: division by zero"
+    expect report.text_at("problems.1.problem") == "NameError: name _ is not defined"
+  })
+}
+
+test "C students who each forgot a semicolon are helped and reported together" {
+  with_server(() => {
+    (ida, tom) = (instructor(), assistant("tom"))
+    lab = open_lab(ida)
+    _ = ask(sign_up("ann"), "A1", "a.c:3:2: error: expected ‘,’ or ‘;’ before ‘return’")
+    _ = ask(sign_up("bo"), "B2", "b.c:3:7: error: expected ‘;’ before ‘}’ token")
+    _ = ask(sign_up("cy"), "C3", "c.c:4:9: error: expected ‘)’ before ‘;’ token")
+    visit = visit_by(tom)
+    expect seats(visit, "tickets") == "A1 B2"
+    _ = finish(tom, visit)
+    expect seats(visit_by(tom), "tickets") == "C3"
+
+    report = ida.get("/labs/{lab}/report")
+    expect report.int_at("problems.size") == 2
+    expect report.int_at("problems.0.students") == 2 and report.int_at("problems.1.students") == 1
+  })
+}
+
+test "an error in color is grouped with the same one without, and is kept as it was sent" {
+  samples = [
+    (
+      "ESC[1;35mNameErrorESC[0m: ESC[35mname 'x' is not definedESC[0m",
+      "NameError: name 'n' is not defined",
+      "NameError: name _ is not defined",
+    ),
+    (
+      "ESC[01mESC[Kb.c:3:7:ESC[mESC[K ESC[01;31mESC[Kerror: ESC[mESC[Kexpected "
+        + "‘ESC[01mESC[K;ESC[mESC[K’ before ‘ESC[01mESC[KreturnESC[mESC[K’",
+      "b.c:9:2: error: expected ‘;’ before ‘return’",
+      "error: expected ';' before _",
+    ),
+  ]
+  (sample, plain, problem) = samples[each(0..samples.size)]
+  colored = sample.replace("ESC", "\u{1b}")
+  with_lab(() => {
+    (anns, bos) = (ask(sign_up("ann"), "A1", colored), ask(sign_up("bo"), "B2", plain))
+    expect anns.text_at("problem") == problem and bos.text_at("problem") == problem
+    expect anns.text_at("error") == colored
+    expect seats(visit_by(assistant("tom")), "tickets") == "A1 B2"
   })
 }
 
