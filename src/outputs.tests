@@ -1,13 +1,13 @@
-// What real tools print for a beginner's mistakes, shortened. The layouts are those of CPython
-// 3.11, GCC 12, OpenJDK 17, Node 22, Go 1.26 and rustc. Eclipse's and GHC's haven't been checked
-// against a run.
+// Finding the message in what real tools print for a beginner's mistakes, shortened. The layouts
+// are those of CPython 3.11, GCC 12, OpenJDK 17, Node 22, Go 1.26 and rustc. Eclipse's and GHC's
+// haven't been checked against a run.
 import ./gist
 import ./problem { Problem }
 
-// ## Finding the message
+// ## Each tool's layouts
 
 // Each layout has MESSAGE where the tool puts the message, and each message comes with its gist.
-data Tool { layouts: List<Text>, messages: List<(Text, Text)> }
+pub data Tool { layouts: List<Text>, messages: List<(Text, Text)> }
 
 const traceback = """
   Traceback (most recent call last):
@@ -209,7 +209,7 @@ const ghc = Tool {
   ],
 }
 
-const tools: List<Tool> = [
+pub const tools: List<Tool> = [
   python,
   linker,
   linker_alone,
@@ -452,139 +452,3 @@ test "an error in quotes never goes ahead of one outside them" {
 expect gist.of("It says \"KeyError: 1\" or \"EOFError\", I think").text == "KeyError: _"
 expect gist.of("It prints \"no marks\"").text == "It prints _"
 expect gist.of("It says 'IndexError: list index out of range'").text == "It says _"
-
-// ## Stripping names
-
-// NAME and OTHER are a student's variables or functions, and TYPE is their class.
-const messages_with_names: List<Text> = [
-  "NameError: name 'NAME' is not defined",
-  "TypeError: TYPE.NAME() missing 1 required positional argument: 'OTHER'",
-  "sum.c:3:19: error: ‘NAME’ undeclared (first use in this function); did you mean ‘OTHER’?",
-  "sum.cpp:(.text+0x10): undefined reference to `TYPE::NAME()'",
-  "error[E0382]: use of moved value: `NAME`",
-  "TYPE.java:4: error: NAME has private access in TYPE",
-  "TYPE.java:4: error: NAME() has protected access in TYPE",
-  "TYPE.java:4: error: incompatible types: int cannot be converted to TYPE",
-  "TYPE.java:4: error: incompatible types: TYPE cannot be converted to int",
-  "TYPE.java:4: error: incompatible types: TYPE[] cannot be converted to int",
-  "TYPE.java:4: error: TYPE is not abstract and does not override abstract method NAME() in TYPE",
-  "TYPE.java:4: error: TYPE is abstract; cannot be instantiated",
-  "TYPE.java:4: error: package NAME does not exist",
-  "TYPE.java:4: error: array required, but TYPE found",
-  "TYPE.java:4: error: constructor TYPE in class TYPE cannot be applied to given types;",
-  "TYPE.java:4: error: non-static variable NAME cannot be referenced from a static context",
-  "TYPE.java:4: error: NAME(int) in TYPE cannot override NAME(int) in TYPE",
-  "TYPE.java:4: error: no suitable method found for NAME(int)",
-  "TYPE.java:4: error: duplicate class: TYPE",
-  "ReferenceError: NAME is not defined",
-  "TypeError: NAME is not a function",
-  "TypeError: NAME is not iterable",
-  "./sum.go:4:1: undefined: NAME",
-  "./sum.go:4:1: declared and not used: NAME",
-  "./sum.go:4:1: NAME declared and not used",
-  "./sum.go:4:1: NAME declared but not used",
-  "./sum.go:5:5: NAME redeclared in this block",
-  "./sum.go:4:1: not enough arguments in call to NAME",
-  "./sum.go:5:14: cannot use NAME (variable of type int) as string value in variable declaration",
-  "./sum.go:5:14: cannot use NAME (variable of struct type TYPE) as TYPE value in argument to OTHER",
-  "./sum.go:5:3: NAME.OTHER undefined (type TYPE has no field or method OTHER)",
-]
-
-// These look like prose, so only the words around them show that they're names.
-type PlainName = total | items | count | list | x
-
-fn with_names(message: Str, name: Str, other: Str, class: Str) -> Text {
-  message.replace("NAME", name).replace("OTHER", other).replace("TYPE", class)
-}
-
-test "a mistake has the same gist whatever its student's names are" (
-  name: PlainName,
-  other: PlainName,
-  class: PlainName,
-) {
-  capitalized = class.name.first_bytes(1).upper_ascii() + class.name[1..]
-  for message in messages_with_names {
-    plain = gist.of(with_names(message, name.name, other.name, capitalized))
-    expect plain == gist.of(with_names(message, "my_name", "my_other", "MyClass"))
-    expect plain.words.size > 0
-  }
-}
-
-// What GCC says that it expected, for each thing that can be missing.
-const missing_parts: List<List<Text>> = [
-  [
-    "‘;’",                                      // x = 5
-    "‘,’ or ‘;’",                               // int x = 5
-    "',' or ';'",                               // the same, in the C locale
-    "‘=’, ‘,’, ‘;’, ‘asm’ or ‘__attribute__’",  // int x
-    "‘:’, ‘,’, ‘;’, ‘}’ or ‘__attribute__’",    // struct point { int x
-    "‘;’, identifier or ‘(’",                   // struct point { int x; }
-  ],
-  ["‘)’"],
-  ["‘]’"],
-  ["expression"],
-  ["‘;’, ‘,’ or ‘)’"],  // int f(int x
-  ["‘,’ or ‘}’"],       // enum color { RED
-]
-
-const next_parts: List<Text> = [
-  "‘return’",
-  "‘}’ token",
-  "‘;’ token",
-  "‘\{’ token",
-  "numeric constant",
-  "string constant",
-]
-
-fn syntax_error(missing: Str, next: Str) -> Problem {
-  Problem("3", "sum.c:3:28: error: expected {missing} before {next}")
-}
-
-test "GCC's syntax errors match just if the same thing is missing, whatever code comes next" {
-  (one, other) =
-    (missing_parts[each(0..missing_parts.size)], missing_parts[each(0..missing_parts.size)])
-  (ones_wording, others_wording) = (one[each(0..one.size)], other[each(0..other.size)])
-  for ones_next in next_parts {
-    for others_next in next_parts {
-      expect syntax_error(ones_wording, ones_next)
-          .matches(syntax_error(others_wording, others_next))
-        == (one == other)
-    }
-  }
-}
-
-// ## Terminal codes
-
-type Letter = u8 where it is 'A'..='Z' | 'a'..='z'
-
-// `place` picks where it goes in a text.
-data Code { place: u16, numbers: List<u8?>, letter: Letter }
-
-// A code may land anywhere, even in a word or in an earlier code.
-fn with_codes(plain: Str, codes: [Code]) -> Text {
-  var text: Text = plain
-  for code in codes {
-    numbers = code.numbers.map(number => if number is some(n) { "{n}" } else { "" })
-    at = text.first_bytes(Int(code.place) % (text.size + 1)).size
-    text.insert(at, "\u{1b}[{numbers.join(";")}{Char(code.letter)}")
-  }
-
-  text
-}
-
-test "terminal codes never change the problem in a tool's output" (codes: List<Code>) {
-  for tool in tools {
-    for layout in tool.layouts {
-      plain = layout.replace("MESSAGE", tool.messages[0].0)
-      expect Problem("3", with_codes(plain, codes)) == Problem("3", plain)
-    }
-  }
-}
-
-test "terminal codes never change the problem in any text, or its exercise" (
-  exercise: Text,
-  plain: Text,
-  codes: List<Code>,
-) {
-  expect Problem(with_codes(exercise, codes), with_codes(plain, codes)) == Problem(exercise, plain)
-}
