@@ -3,7 +3,7 @@ import tasks
 import server/scenarios { Reply, TestClient, kill, start, wait }
 import ../samples { index_error, name_error, zero_error }
 import ./room { Room, sends, Student, with_room }
-import ./scene { add, finish, open_lab, put_limit, seats, visit_by }
+import ./scene { add, answer, ask, finish, open_lab, put_limit, seats, visit_by }
 
 with scenarios
 
@@ -65,6 +65,18 @@ test "the sixth member can be added, and a seventh can't" {
 
     _ = finish(room.tom, visit)
     expect outcome(add(room.tom, visit, "Z9")) == "409 visit_finished"
+  })
+}
+
+test "an assistant may add their own ticket, finish with no minutes, and be sent to it next" {
+  with_room(room => {
+    _ = sends("ann", name_error, seat: "A1")
+    toms = ask(room.tom, "T1", index_error)
+    visit = visit_by(room.tom)
+    expect outcome(visit) == "A1" and outcome(add(room.tom, visit, "T1")) == "A1 T1"
+    expect finish(room.tom, visit, "?minutes=0").json_at("shares") == "[0,0]"
+    expect answer(room.tom, toms, unstuck: false).status() == 200
+    expect outcome(visit_by(room.tom)) == "T1"
   })
 }
 

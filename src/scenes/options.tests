@@ -121,3 +121,16 @@ test "however I give a visit's length, that's what it charges, or it stays under
     }
   })
 }
+
+test "the queue, a new visit and an answer ignore a query parameter that they don't know" {
+  with_lab(() => {
+    (tom, ann) = (assistant("tom"), sign_up("ann"))
+    path = "/tickets/{ask(ann, "A1").text_at("id")}/answer"
+    expect tom.get("/queue?x=1").status() == 200
+    visit = tom.post("/visits?x=1", "")
+    expect visit.status() == 201 and finish(tom, visit).status() == 200
+    expect is_refusal_of(ann.post("{path}?x=1&private=false", `{"unstuck":false}`), "private")
+    answered = ann.post("{path}?x=1", `{"unstuck":false}`)
+    expect answered.status() == 200 and answered.text_at("status") == "waiting"
+  })
+}

@@ -1,5 +1,6 @@
 // These tests run the real server, and read a lab's report. wait_limit.tests has its longest waits.
 import server/scenarios { wait }
+import ./room { sends, with_room }
 import ./scene {
   answer, ask, assistant, finish, instructor, open_lab, seats, sign_up, visit_by, with_server,
   withdraw,
@@ -65,5 +66,31 @@ test "an error with no words left is in nobody's group, and has its own line in 
     for name in ["ann", "bo"] { expect ask(sign_up(name), name, "42").status() == 201 }
     expect seats(visit_by(ida), "tickets") == "ann"
     expect ida.get("/labs/{lab}/report").int_at("problems.size") == 2
+  })
+}
+
+// Cy matches both of the others and is closer to Bo, but Ann and Bo don't match.
+test "a ticket that matches two lines is filed under the older, and not the closer" {
+  ann = ("Ann", "a b c d e f g h")
+  bo = ("Bo", "b c d e f g h i j k")
+  cy = ("Cy", "b c d e f g h i")
+  cy_is_first = each(false, true)
+  with_room(room => {
+    for (name, error_text) in if cy_is_first { [cy, ann, bo] } else { [ann, bo, cy] } {
+      _ = sends(name, error_text)
+    }
+
+    first = seats(visit_by(room.tom), "tickets")
+    report = room.report()
+    lines = List.filled_by(report.int_at("problems.size"), at => {
+      (report.text_at("problems.{at}.problem"), report.int_at("problems.{at}.students"))
+    })
+
+    if cy_is_first {
+      expect first == "Cy Ann Bo" and lines == [(cy.1, 3)]
+    } else {
+      expect first == "Ann Cy" and seats(visit_by(room.uma), "tickets") == "Bo"
+      expect lines == [(ann.1, 2), (bo.1, 1)]
+    }
   })
 }

@@ -1,6 +1,8 @@
 // These tests run the real server, where students ask for help, withdraw and answer.
 import tasks
 import server/scenarios { kill, start, wait }
+import ../samples { name_error }
+import ./room { sends, with_room }
 import ./scene {
   answer, ask, assistant, finish, instructor, open_lab, seats, sign_up, visit_by, with_lab,
   with_server, withdraw,
@@ -49,6 +51,17 @@ test "a blank, oversized or misspelled field is refused" {
     // Ignoring this would put a student who wanted private help in a group.
     misspelled = `{"seat":"A1","exercise":"3","error":"KeyError","privat":true}`
     expect ann.post("/tickets", misspelled).status() == 400
+  })
+}
+
+test "a seat's and an exercise's limits count characters, and an error's counts bytes" {
+  with_room(room => {
+    (ann, label) = (sign_up("ann"), "É".repeat(60))
+    expect ask(ann, "A1", exercise: "É".repeat(61)).status() == 400
+    expect ask(ann, "A1", "é".repeat(5_001)).status() == 400
+    asked = ask(ann, label, "é".repeat(5_000), exercise: label)
+    expect asked.status() == 201 and asked.text_at("exercise") == label
+    expect room.report().text_at("problems.0.exercise") == "é".repeat(60)
   })
 }
 
@@ -108,5 +121,24 @@ test "a student who is still stuck keeps their waiting time, and one who asks an
     // Cy has had no help, and the others have had three minutes each.
     queue = tom.get("/queue")
     expect seats(queue, "queue") == "C3 B2 A1" and queue.int_at("queue.2.minutes_had") == 3
+  })
+}
+
+test "a ticket whose lab closed before its answer stays open in that lab's report" {
+  with_room(room => {
+    ann = sends("ann", name_error)
+    room.visit_and_finish()
+    expect room.ida.post("/labs/{room.id}/close", "").status() == 200
+    unstuck = each(true, false)
+    for refusal in [answer(ann.client, ann.ticket, unstuck), ann.withdraw()] {
+      expect refusal.status() == 409 and refusal.text_at("error") == "no_open_lab"
+    }
+
+    _ = open_lab(room.ida)
+    expect answer(ann.client, ann.ticket, unstuck).status() == 404
+    expect ann.withdraw().status() == 404
+    report = room.report()
+    expect ["still_open", "unstuck", "withdrawn"].map(count => report.int_at("problems.0.{count}"))
+      == [1, 0, 0]
   })
 }

@@ -1,6 +1,8 @@
 // These tests run the real server, where assistants read the queue, and start and finish visits.
 import tasks
 import server/scenarios { wait }
+import ../samples { name_error }
+import ./room { sends, with_room }
 import ./scene {
   answer, ask, assistant, finish, instructor, log_in, open_lab, seats, sign_up, visit_by, with_lab,
   with_server, withdraw,
@@ -133,6 +135,20 @@ test "the instructor can finish a forgotten visit with its true length, and then
 
     expect finish(ida, visit, "?minutes=4").int_at("tickets.0.minutes") == 4
     expect ida.post(close, "").status() == 200
+  })
+}
+
+test "a dismissed assistant can't finish their visit, which is still theirs when the instructor does" {
+  with_room(room => {
+    _ = sends("ann", name_error)
+    visit = visit_by(room.tom)
+    expect room.ida.delete("/assistants/tom").status() == 204
+    expect finish(room.tom, visit).status() == 403
+    expect room.ida.get("/visits").json_at("visits") == "[{visit.body}]"
+
+    finished = finish(room.ida, visit)
+    expect finished.status() == 200 and finished.json_at("shares") == "[1]"
+    expect finished.text_at("assistant") == visit.text_at("assistant")
   })
 }
 

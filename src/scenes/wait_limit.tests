@@ -77,6 +77,14 @@ test "an invalid, missing or misplaced limit leaves the old one" {
   })
 }
 
+test "a limit may end in .0, but can't have an exponent" {
+  with_room(room => {
+    changed = put_limit(room.ida, room.id, "5.0")
+    expect changed.status() == 200 and changed.json_at("wait_limit_seconds") == "5"
+    expect put_limit(room.ida, room.id, "5e0").status() == 400
+  })
+}
+
 test "only an instructor changes a limit, and only that of the open lab" {
   with_server(() => {
     ida = instructor()
