@@ -6,5 +6,5 @@ limits src/main.stet
   may read $BACKUP_SENT
   // `including` lets an operator link a subfolder to another disk, which they name in MORE_DATA.
   may edit ($DATA or data) including $MORE_DATA
-  // Some rules in src/state.stet never run, so nothing would check a change that skipped its proof.
+  // Some of `State.rules` never run, so nothing would check a change that skipped its proof.
   nobody may use saved_state.Tx.skip_proof

@@ -1,5 +1,5 @@
-// A help queue for a programming lab. NOTES.md lists the rules that must always hold, and
-// state.stet has the stored data and the rules on every change to it.
+// A help queue for a programming lab. NOTES.md lists the rules that must always hold,
+// state.stet has the stored data, and rules.stet the rules on every change to it.
 
 import cores
 import settings
