@@ -152,12 +152,19 @@ fn finish(
     measured = minutes.between(visit.started_at, tx.now)
     length = correction.minutes else measured
     error.check(length <= measured, "minutes can be at most {measured}.", code: "too_long")
-    http.json_of(200, end_visit(edit state, lab, id, visit, length))
+    http.json_of(200, end_visit(edit state, lab, id, visit, length, tx.now))
   })
 }
 
 // Saves a visit's length, charges its students, and returns the reply.
-fn end_visit(edit state: State, lab: Str, id: Str, take visit: Visit, length: Size) -> VisitView {
+fn end_visit(
+  edit state: State,
+  lab: Str,
+  id: Str,
+  take visit: Visit,
+  length: Size,
+  now: Moment,
+) -> VisitView {
   claim result.minutes == length and state.visits.row((lab, id))?.minutes == length
 
   // The reply shows each ticket beside what it was charged, and those add up to the length.
@@ -170,7 +177,7 @@ fn end_visit(edit state: State, lab: Str, id: Str, take visit: Visit, length: Si
 
   visit.minutes = length
   state.visits.put((lab, id), visit)
-  shares = charge_students(edit state, lab, visit.tickets, visit.lead_rank, length)
+  shares = charge_students(edit state, lab, visit.tickets, visit.lead_rank, length, now)
   view(state, id, visit, shares)
 }
 
@@ -182,6 +189,7 @@ fn charge_students(
   keys: [TicketKey],
   lead_rank: Size,
   length: Size,
+  now: Moment,
 ) -> List<Size> {
   shares = minutes.divide_as_listed(length, keys.size, lead_rank)
   for at, key in keys {
@@ -202,7 +210,7 @@ fn charge_students(
       panic("a visit's tickets are in its lab, and are being helped until it finishes")
     }
 
-    ticket.status = :visited
+    ticket.move_to(:visited, now)
     ticket.minutes += shares[at]
     state.tickets.put(key, ticket)
   }
