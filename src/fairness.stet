@@ -71,7 +71,7 @@ pub spec fn is_not_left_out(state: State, lab: Str, group: [TicketKey], other: T
 }
 
 // Whether a visit that starts now has to be for this student, and is rightly marked.
-pub spec fn is_next_student(
+spec fn is_next_student(
   state: State,
   lab: Str,
   key: TicketKey,

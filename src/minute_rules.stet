@@ -48,8 +48,9 @@ fn charges_shares(before: State, after: State, visit: Visit, length: Size) -> Bo
   true
 }
 
-// The odd minutes go by the usual order. This checks `minutes.divide`, so it doesn't call it.
-pub fn share_of(length: Size, members: Size, lead_rank: Size, at: Size) -> Size {
+// The odd minutes go to the original members by the usual order, and then to those who were added,
+// in the order of adding. This checks `minutes.divide_as_listed`, so it doesn't call it.
+fn share_of(length: Size, members: Size, lead_rank: Size, at: Size) -> Size {
   require at < members
 
   rank = if at == 0 { lead_rank } else if at <= lead_rank { at - 1 } else { at }

@@ -10,16 +10,10 @@ pub fn between(started_at: Moment, finished_at: Moment) -> Size {
   max((finished_at - started_at).micros().ceil_div(1m.micros()), 1)
 }
 
-// Returns each member's share. The odd minutes go to the first members, who have had the least.
+// Returns each member's share. The odd minutes go to the first members.
 pub fn divide(minutes: Size, members: Size) -> List<Size> {
   require members > 0
   claim result.size == members and result.sum() == minutes
-
-  // Nobody is charged more than a minute over anyone else.
-  claim every one in result {
-    every other in result { one <= other + 1 }
-  }
-
   claim every at, share in result {
     share == minutes / members + if at < minutes % members { 1 } else { 0 }
   }
